@@ -1,0 +1,54 @@
+// What can be wrong with a model, and the checks that its parts share.
+
+// `place` says where the mistake is, as in `member "AB"`.
+pub data InvalidModel { place: Text, mistake: Mistake }
+
+pub type Mistake =
+  | blank_name
+  | repeated_name
+  | unknown_joint(name: Text)
+  | not_finite(field: Text)
+  | not_positive(field: Text)
+  | no_length
+  | second_support
+  | holds_nothing
+
+pub InvalidModel is Shown {
+  fn text(self) -> Text { "{@place}: {@mistake.message()}" }
+}
+
+fn Mistake.message(self) -> Text {
+  match self {
+    :blank_name => "its name is blank"
+    :repeated_name => "its name is used twice"
+    :unknown_joint(name) => "there's no joint named \"{name}\""
+    :not_finite(field) => "{field} must be a finite number"
+    :not_positive(field) => "{field} must be above zero"
+    :no_length => "its two ends are at the same point"
+    :second_support => "that joint already has a support"
+    :holds_nothing => "it must hold at least one direction"
+  }
+}
+
+// Runs the checks of one named part of the model, and says which part a mistake was in.
+internal fn checking<T>(kind: Str, name: Str, checks: fn() -> T fails Mistake) -> T {
+  checks() catch mistake { fail InvalidModel { place: "{kind} \"{name}\"", mistake } }
+}
+
+internal fn finite(value: F64, field: Str) -> F64 {
+  if not value.is_finite() { fail Mistake.not_finite(field) }
+  value
+}
+
+internal fn positive(value: F64, field: Str) -> F64 {
+  if finite(value, field) <= 0.0 { fail Mistake.not_positive(field) }
+  value
+}
+
+// Gives a new name the next position.
+internal fn add_name(edit positions: Map<Text, Size>, name: Str) {
+  if name.is_blank() { fail Mistake.blank_name }
+  if positions.has(name) { fail Mistake.repeated_name }
+  position = positions.size
+  positions[name] = position
+}

@@ -1,0 +1,32 @@
+// What an engineer supplies: the frame, and the loads on it.
+//
+// x points right and y points up. Rotations and moments are positive counterclockwise. Any units
+// will do, if they're consistent, and angles are in radians.
+
+pub data Model { joints: List<Joint>, members: List<Member>, supports: List<Support> = [] }
+
+// The three ways that a joint can move.
+pub type Direction = x | y | rotation
+
+pub data Joint { name: Text, x: F64, y: F64 }
+
+// A straight beam or column between the joints named `start` and `end`.
+pub data Member {
+  name: Text,
+  start: Text,
+  end: Text,
+  ea: F64,        // the stiffness in stretching: Young's modulus times the section's area
+  ei: F64 = 0.0,  // the stiffness in bending, which isn't needed if both ends are hinged
+  hinges: Hinges = :neither,
+}
+
+// The ends of a member that turn freely on their joints.
+pub table Hinges | at_start: Bool | at_end: Bool {
+  neither        | false          | false
+  start          | true           | false
+  end            | false          | true
+  both           | true           | true
+}
+
+// A fixed base holds all three directions, a pin holds x and y, and a roller holds one of them.
+pub data Support { joint: Text, holds: List<Direction> }

@@ -1,0 +1,88 @@
+// The frame without its loads, once it has been checked and its names have been looked up.
+import ./mistakes { Mistake, add_name, checking, finite, positive }
+import ./model { Direction, Hinges, Joint, Member, Model, Support }
+
+internal type Structure {
+  pub readonly joints: List<Joint> = [],
+  pub readonly bars: List<Bar> = [],
+  pub readonly is_held: List<Bool> = [],  // for each freedom, whether a support holds it
+  joint_positions: Map<Text, Size> = Map(),
+  bar_positions: Map<Text, Size> = Map(),
+}
+
+// A member that has been checked. `cos` and `sin` give its direction, from its start to its end.
+internal data Bar {
+  name: Text,
+  start: Size,
+  end: Size,
+  length: F64,
+  cos: F64,
+  sin: F64,
+  ea: F64,
+  ei: F64,
+  hinges: Hinges,
+}
+
+// A freedom is one direction at one joint. Lists with a value for each are indexed by this.
+internal fn freedom(joint: Size, direction: Direction) -> Size { 3 * joint + Int(direction) }
+
+internal fn Structure.new(model: Model) -> Structure {
+  var structure = Structure {}
+  for joint in model.joints {
+    checking("joint", joint.name, () => structure.add_joint(joint))
+  }
+
+  for member in model.members {
+    checking("member", member.name, () => structure.add_member(member))
+  }
+
+  for support in model.supports {
+    checking("the support at", support.joint, () => structure.add_support(support))
+  }
+
+  structure
+}
+
+internal fn Structure.joint_named(self, name: Str) -> Size {
+  @joint_positions.get(name) else fail Mistake.unknown_joint(name)
+}
+
+internal fn Structure.is_supported(self, joint: Size) -> Bool {
+  Direction.all.any(direction => @is_held[freedom(joint, direction)])
+}
+
+fn Structure.add_joint(edit self, joint: Joint) {
+  add_name(edit @joint_positions, joint.name)
+  @joints.push(Joint { name: joint.name, x: finite(joint.x, "x"), y: finite(joint.y, "y") })
+  @is_held.grow_by(3, false)
+}
+
+fn Structure.add_member(edit self, member: Member) {
+  add_name(edit @bar_positions, member.name)
+  start = @joint_named(member.start)
+  end = @joint_named(member.end)
+  run = @joints[end].x - @joints[start].x
+  rise = @joints[end].y - @joints[start].y
+  length = finite(run.hypot(rise), "its length")
+  if length == 0.0 { fail Mistake.no_length }
+
+  needs_no_ei = member.hinges == :both and member.ei == 0.0
+  @bars.push(Bar {
+    name: member.name,
+    start,
+    end,
+    length,
+    cos: run / length,
+    sin: rise / length,
+    ea: positive(member.ea, "ea"),
+    ei: if needs_no_ei { 0.0 } else { positive(member.ei, "ei") },
+    hinges: member.hinges,
+  })
+}
+
+fn Structure.add_support(edit self, support: Support) {
+  joint = @joint_named(support.joint)
+  if @is_supported(joint) { fail Mistake.second_support }
+  if support.holds.is_empty() { fail Mistake.holds_nothing }
+  for direction in support.holds { @is_held[freedom(joint, direction)] = true }
+}
