@@ -51,6 +51,23 @@ internal fn Structure.is_supported(self, joint: Size) -> Bool {
   Direction.all.any(direction => @is_held[freedom(joint, direction)])
 }
 
+// For each joint, the length of the longest member that turns with it. That's none where every
+// member is hinged.
+internal fn Structure.rigid_reaches(self) -> List<F64?> {
+  var reaches: List<F64?> = List.filled(@joints.size, none)
+  for bar in @bars {
+    if not bar.hinges.at_start {
+      reaches[bar.start] = max(bar.length, reaches[bar.start] else 0.0)
+    }
+
+    if not bar.hinges.at_end {
+      reaches[bar.end] = max(bar.length, reaches[bar.end] else 0.0)
+    }
+  }
+
+  reaches
+}
+
 fn Structure.add_joint(edit self, joint: Joint) {
   add_name(edit @joint_positions, joint.name)
   @joints.push(Joint { name: joint.name, x: finite(joint.x, "x"), y: finite(joint.y, "y") })
