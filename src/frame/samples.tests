@@ -30,3 +30,38 @@ pub fn beam(length: F64, supports: [Support], hinges: Hinges = :neither) -> Mode
     supports,
   }
 }
+
+// Columns AB and CD, which are 3 high, under the beam BC, which is 4 long.
+pub fn portal(supports: [Support], beam_hinges: Hinges = :neither) -> Model {
+  Model {
+    joints: joints_at([(0.0, 0.0), (0.0, 3.0), (4.0, 3.0), (4.0, 0.0)]),
+    members: [member("AB"), member("BC", beam_hinges), member("CD")],
+    supports,
+  }
+}
+
+// Two bars with hinged ends, which meet at B and are pinned to the ground at A and C.
+pub fn two_bars(a: (F64, F64), b: (F64, F64), c: (F64, F64)) -> Model {
+  Model {
+    joints: joints_at([a, b, c]),
+    members: [member("AB", :both), member("BC", :both)],
+    supports: [pin("A"), pin("C")],
+  }
+}
+
+// A level beam in equal pieces, whose joints are named 0, 1, 2 and so on.
+pub fn divided_beam(length: F64, pieces: Size, supports: [Support]) -> Model {
+  Model {
+    joints: List.filled_by(pieces + 1, i => {
+      Joint { name: "{i}", x: length * F64(i) / F64(pieces), y: 0.0 }
+    }),
+    members: List.filled_by(pieces, i => Member {
+      name: "{i}",
+      start: "{i}",
+      end: "{i + 1}",
+      ea,
+      ei,
+    }),
+    supports,
+  }
+}

@@ -25,6 +25,8 @@ internal data Bar {
 
 // A freedom is one direction at one joint. Lists with a value for each are indexed by this.
 internal fn freedom(joint: Size, direction: Direction) -> Size { 3 * joint + Int(direction) }
+internal fn joint_of(at: Size) -> Size { at / 3 }
+internal fn direction_of(at: Size) -> Direction { Direction.all[at % 3] }
 
 internal fn Structure.new(model: Model) -> Structure {
   var structure = Structure {}

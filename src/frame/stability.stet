@@ -1,0 +1,129 @@
+// Finds the ways that a frame can move without deforming any member.
+//
+// That depends on the geometry, hinges and supports alone. Stiffnesses are left out on purpose, so
+// that a very soft member can't be mistaken for a missing one.
+import math
+import random
+import ./deformation { deformations }
+import ./factor { Entry, Factor, Row }
+import ./model { Direction }
+import ./structure { Structure, direction_of, joint_of }
+import ./unknowns { Unknowns }
+
+// A motion is free if it deforms the members by less than this share of its own size. That's far
+// above rounding, so three hinges on a sloping line still count as in line.
+const slack = 1e-9
+
+// A joint takes part in a motion if it moves by more than this share of the largest movement.
+const least_movement = 1e-7
+
+// One way that the frame can move freely. It can go the opposite way too.
+pub data Mechanism {
+  movements: List<Movement>,  // in the order of the model's joints
+  restraint: Restraint,       // a support that would stop it
+}
+
+// Positive is to the right, up or counterclockwise.
+pub data Movement { joint: Text, direction: Direction, is_positive: Bool }
+
+pub data Restraint { joint: Text, direction: Direction }
+
+// Returns independent mechanisms, of which every free motion is a mix. There are none if the frame
+// is stable.
+internal fn find_mechanisms(structure: Structure, unknowns: Unknowns) -> List<Mechanism> {
+  size = unknowns.freedoms.size
+  var rows = geometry_rows(structure, unknowns)
+  var factor = Factor(size, rows, damping: slack)
+
+  // Prop the frame wherever it moves most, until it stands.
+  var props = List<Size>(), rng = random.new(1)
+  while free_motion(factor, List.filled_by(size, _ => rng.float() - 0.5)) is some(motion) {
+    column = motion.find_max_by(value => value.abs()) else panic("an empty motion isn't free")
+    prop = Row { entries: [Entry { column, value: 1.0 }] }
+    factor.add_row(prop)
+    rows.push(prop)
+    props.push(column)
+  }
+
+  props.sort_by(column => unknowns.freedoms[column])
+  props.map(column => Mechanism {
+    movements: movements_in(push_prop(factor, rows, column, size), structure, unknowns),
+    restraint: restraint_at(unknowns.freedoms[column], structure),
+  })
+}
+
+// A row for each deformation of each member. A rotation is measured by how far it swings its
+// joint's longest member, so that the entries are near 1 in any units.
+fn geometry_rows(structure: Structure, unknowns: Unknowns) -> List<Row> {
+  reaches = structure.rigid_reaches()
+  var rows =
+    structure.bars.flat_map(bar => { deformations(bar.hinges).map(way => way.row(bar, unknowns)) })
+
+  for edit row in rows {
+    for edit entry in row.entries {
+      at = unknowns.freedoms[entry.column]
+      if direction_of(at) is :rotation {
+        entry.value /= reaches[joint_of(at)] else panic("an unknown rotation turns a member")
+      }
+    }
+  }
+
+  rows
+}
+
+// Filters a random motion down to its free part, or returns none if it has none.
+//
+// Each pass multiplies a part that deforms the members by d by slack² / (d² + slack²). A free part
+// comes through whole, and the rest all but vanishes. Unlike a test for small pivots, this doesn't
+// depend on the order of the unknowns.
+fn free_motion(factor: Factor, take motion: List<F64>) -> List<F64>? {
+  var size = norm(motion)
+  while size > 1e-12 {
+    motion = factor.solve(motion.map(value => value * slack * slack))
+    if norm(motion) >= size / 2.0 { return motion }
+    size = norm(motion)
+  }
+
+  none
+}
+
+fn norm(values: [F64]) -> F64 { math.dot(values, values).sqrt() }
+
+// Returns the free motion in which one prop moves by 1 and the others stay put. The later passes
+// take out what damping and rounding left in the first.
+fn push_prop(factor: Factor, rows: [Row], column: Size, size: Size) -> List<F64> {
+  var motion = List.filled(size, 0.0)
+  for _ in 0..3 {
+    var push = List.filled(size, 0.0)
+    push[column] = 1.0
+    for row in rows {
+      resistance = row.dot(motion)
+      for entry in row.entries { push[entry.column] -= entry.value * resistance }
+    }
+
+    for i, change in factor.solve(push) { motion[i] += change }
+  }
+
+  motion
+}
+
+fn movements_in(motion: [F64], structure: Structure, unknowns: Unknowns) -> List<Movement> {
+  largest = motion.map(value => value.abs()).max() else panic("a prop has a column")
+  var movements = List<Movement>()
+  for at, column in unknowns.columns {
+    amount = motion[column else continue]
+    if amount.abs() > least_movement * largest {
+      movements.push(Movement {
+        joint: structure.joints[joint_of(at)].name,
+        direction: direction_of(at),
+        is_positive: amount > 0.0,
+      })
+    }
+  }
+
+  movements
+}
+
+fn restraint_at(at: Size, structure: Structure) -> Restraint {
+  Restraint { joint: structure.joints[joint_of(at)].name, direction: direction_of(at) }
+}

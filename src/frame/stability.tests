@@ -1,0 +1,88 @@
+import ./model { Joint, Model, Support }
+import ./samples { beam, divided_beam, fixed, joints_at, member, pin, portal, roller, two_bars }
+
+fn mechanisms(model: Model) -> List<Mechanism> {
+  structure = Structure(model)
+  find_mechanisms(structure, Unknowns(structure))
+}
+
+// Writes each mechanism as in "A+x B-y", the way round in which its first movement is positive.
+fn motions(model: Model) -> List<Text> {
+  mechanisms(model).map(mechanism => {
+    mechanism.movements
+      .map(movement => {
+        sign = if movement.is_positive == mechanism.movements[0].is_positive { "+" } else { "-" }
+        "{movement.joint}{sign}{movement.direction.name}"
+      })
+      .join(" ")
+  })
+}
+
+test "sound frames have no mechanism" {
+  expect motions(beam(4.0, [fixed("A")])).is_empty()
+  expect motions(beam(4.0, [fixed("A"), fixed("B")])).is_empty()
+  expect motions(beam(4.0, [pin("A"), roller("B")], :both)).is_empty()
+  expect motions(portal([fixed("A"), pin("D")], :both)).is_empty()
+  expect motions(portal([pin("A"), pin("D")], :end)).is_empty()
+  expect motions(two_bars((0.0, 0.0), (2.0, 1.0), (4.0, 0.0))).is_empty()
+  expect motions(Model { joints: [], members: [] }).is_empty()
+}
+
+test "a beam on rollers slides" {
+  expect motions(beam(4.0, [roller("A"), roller("B")])) == ["A+x B+x"]
+}
+
+test "a beam on one pin swings" {
+  expect motions(beam(4.0, [pin("A")])) == ["A+rotation B+y B+rotation"]
+  expect motions(beam(4.0, [fixed("A")], :start)) == ["B+y B+rotation"]
+}
+
+test "a portal with four hinges sways, in any units" {
+  unit = each(1e-12, 1.0, 1e12)
+  var model = portal([pin("A"), pin("D")], :both)
+  for edit joint in model.joints {
+    joint = Joint { ..joint, x: joint.x * unit, y: joint.y * unit }
+  }
+
+  expect motions(model) == ["A+rotation B-x B+rotation C-x C+rotation D+rotation"]
+}
+
+test "three hinges in a line fold, even if rounding has bent the line" {
+  expect motions(two_bars((0.0, 0.0), (2.0, 0.0), (5.0, 0.0))) == ["B+y"]
+  expect motions(two_bars((0.0, 0.3), (2.0, 0.1 + 0.2), (5.0, 0.3))) == ["B+y"]
+  expect motions(two_bars((0.0, 0.0), (1.0, 1.0 / 3.0), (3.0, 1.0))) == ["B+x B-y"]
+  expect motions(two_bars((50000.1, 70000.1), (50001.2, 70002.3), (50003.4, 70006.7)))
+    == ["B+x B-y"]
+}
+
+test "a very shallow arch is still sound" {
+  expect motions(two_bars((0.0, 0.0), (1.0, 1e-7), (2.0, 0.0))).is_empty()
+}
+
+test "separate mechanisms are told apart, and the sound part isn't named" {
+  var model = portal([fixed("A"), fixed("D")])
+  model.joints = joints_at([(0.0, 0.0), (0.0, 3.0), (4.0, 3.0), (4.0, 0.0), (6.0, 3.0), (9.0, 9.0)])
+  model.members.push(member("CE", :both))
+  expect motions(model) == ["E+y", "F+x", "F+y"]
+}
+
+test "a frame with no supports has three mechanisms, which their restraints stop" {
+  var model = portal([])
+  found = mechanisms(model)
+  expect found.size == 3
+  for joint in model.joints {
+    restraints = found.map(mechanism => mechanism.restraint).filter(it => it.joint == joint.name)
+    holds = restraints.map(restraint => restraint.direction)
+    if not holds.is_empty() { model.supports.push(Support { joint: joint.name, holds }) }
+  }
+
+  expect mechanisms(model).is_empty()
+}
+
+test "a beam in thousands of pieces is sound, and slides only if nothing holds it" {
+  expect motions(divided_beam(10.0, 3000, [fixed("0")])).is_empty()
+  [slide] =
+    mechanisms(divided_beam(10.0, 3000, [roller("0"), roller("3000")])) else panic("not one")
+  expect slide.movements.size == 3001
+  expect slide.movements.all(movement => movement.direction is :x)
+}
