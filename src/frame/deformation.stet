@@ -1,11 +1,13 @@
-// The ways that a member can deform.
+// The ways that a member can deform, and the forces that they cause.
 //
 // The textbook stiffness matrix of a member is the sum, over these, of stiffness × rowᵀ × row. A
 // hinge takes one of them away, so no stiffness is ever left over from a subtraction.
 import ./factor { Entry, Row }
-import ./model { Hinges }
-import ./structure { Bar, freedom }
+import ./force { EndForces, Force }
+import ./model { Direction, Hinges }
+import ./structure { Bar, Structure, freedom }
 import ./unknowns { Unknowns }
+import ./wide { Wide }
 
 // Each is measured as a distance: a weighted sum of how much the member has lengthened, and of how
 // far each end has turned from the line between the ends, times the length.
@@ -30,21 +32,60 @@ internal fn deformations(hinges: Hinges) -> List<Deformation> {
   }
 }
 
+// The force that it takes to cause a unit of this deformation.
+internal fn Deformation.stiffness(self, bar: Bar) -> F64 {
+  match self {
+    :stretch => bar.ea / bar.length
+    :arc => bar.ei / bar.length.powi(3)
+    :s_curve | :start_bend | :end_bend => 3.0 * bar.ei / bar.length.powi(3)
+  }
+}
+
 // How much of this deformation comes from a unit of each unknown movement.
 internal fn Deformation.row(self, bar: Bar, unknowns: Unknowns) -> Row {
-  turns = @start_turn + @end_turn
-  x = @lengthening * bar.cos + turns * bar.sin
-  y = @lengthening * bar.sin - turns * bar.cos
-  rates = [
-    (freedom(bar.start, :x), -x),
-    (freedom(bar.start, :y), -y),
-    (freedom(bar.start, :rotation), @start_turn * bar.length),
-    (freedom(bar.end, :x), x),
-    (freedom(bar.end, :y), y),
-    (freedom(bar.end, :rotation), @end_turn * bar.length),
-  ]
+  // By virtual work, that's the force which a unit of its own force puts on that freedom.
+  forces = @unit_forces(bar.length)
+  var entries = List<Entry>()
+  for (joint, force) in [(bar.start, forces.start), (bar.end, forces.end)] {
+    for direction in Direction.all {
+      column = unknowns.columns[freedom(joint, direction)] else continue
+      entries.push(Entry { column, value: force.turned(bar.cos, bar.sin).part(direction) })
+    }
+  }
 
-  Row {
-    entries: rates.filter_map(((at, value)) => Entry { column: try unknowns.columns[at], value }),
+  Row { entries }
+}
+
+// The forces on a member with no loads along it, given the movement of each freedom.
+internal fn elastic_forces(bar: Bar, structure: Structure, movements: [Wide]) -> EndForces {
+  // These come from the exact coordinates and not the member's rounded direction, so that moving a
+  // stiff part of the frame as one body deforms nothing.
+  run = Wide.sum(structure.joints[bar.end].x, -structure.joints[bar.start].x)
+  rise = Wide.sum(structure.joints[bar.end].y, -structure.joints[bar.start].y)
+  shift_x = movements[freedom(bar.end, :x)].minus(movements[freedom(bar.start, :x)])
+  shift_y = movements[freedom(bar.end, :y)].minus(movements[freedom(bar.start, :y)])
+  square = run.times(run).plus(rise.times(rise))
+
+  // These distances are all multiplied by the length, which is divided out after they're combined.
+  across = run.times(shift_y).minus(rise.times(shift_x))
+  lengthening = run.times(shift_x).plus(rise.times(shift_y))
+  start_turn = square.times(movements[freedom(bar.start, :rotation)]).minus(across)
+  end_turn = square.times(movements[freedom(bar.end, :rotation)]).minus(across)
+
+  var forces = EndForces {}
+  for way in deformations(bar.hinges) {
+    bending = start_turn.scaled(way.start_turn).plus(end_turn.scaled(way.end_turn))
+    amount = lengthening.scaled(way.lengthening).plus(bending).high / bar.length
+    forces += way.unit_forces(bar.length) * (way.stiffness(bar) * amount)
+  }
+
+  forces
+}
+
+fn Deformation.unit_forces(self, length: F64) -> EndForces {
+  shear = @start_turn + @end_turn
+  EndForces {
+    start: Force { fx: -@lengthening, fy: shear, moment: @start_turn * length },
+    end: Force { fx: @lengthening, fy: -shear, moment: @end_turn * length },
   }
 }
