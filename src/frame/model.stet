@@ -3,7 +3,12 @@
 // x points right and y points up. Rotations and moments are positive counterclockwise. Any units
 // will do, if they're consistent, and angles are in radians.
 
-pub data Model { joints: List<Joint>, members: List<Member>, supports: List<Support> = [] }
+pub data Model {
+  joints: List<Joint>,
+  members: List<Member>,
+  supports: List<Support> = [],
+  cases: List<LoadCase> = [],
+}
 
 // The three ways that a joint can move.
 pub type Direction = x | y | rotation
@@ -30,3 +35,8 @@ pub table Hinges | at_start: Bool | at_end: Bool {
 
 // A fixed base holds all three directions, a pin holds x and y, and a roller holds one of them.
 pub data Support { joint: Text, holds: List<Direction> }
+
+// Loads that act together, such as snow or wind.
+pub data LoadCase { name: Text, joint_loads: List<JointLoad> = [] }
+
+pub data JointLoad { joint: Text, fx: F64 = 0.0, fy: F64 = 0.0, moment: F64 = 0.0 }

@@ -53,6 +53,15 @@ internal fn Structure.is_supported(self, joint: Size) -> Bool {
   Direction.all.any(direction => @is_held[freedom(joint, direction)])
 }
 
+// The diagonal of the box around the frame, which is the lever arm that compares a moment with a
+// force. Any length will do for a frame that's only a point.
+internal fn Structure.extent(self) -> F64 {
+  diagonal = spread(@joints.map(joint => joint.x)).hypot(spread(@joints.map(joint => joint.y)))
+  if diagonal > 0.0 { diagonal } else { 1.0 }
+}
+
+fn spread(values: [F64]) -> F64 { (values.max() else 0.0) - (values.min() else 0.0) }
+
 // For each joint, the length of the longest member that turns with it. That's none where every
 // member is hinged.
 internal fn Structure.rigid_reaches(self) -> List<F64?> {
@@ -68,6 +77,12 @@ internal fn Structure.rigid_reaches(self) -> List<F64?> {
   }
 
   reaches
+}
+
+// For each joint, whether a member or a support gives it a rotation of its own.
+internal fn Structure.has_rotations(self) -> List<Bool> {
+  reaches = @rigid_reaches()
+  List.filled_by(@joints.size, at => reaches[at] is not none or @is_held[freedom(at, :rotation)])
 }
 
 fn Structure.add_joint(edit self, joint: Joint) {

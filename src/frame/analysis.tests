@@ -1,0 +1,90 @@
+// Whole analyses, against the formulas in engineers' handbooks.
+import ./model { JointLoad, LoadCase }
+import ./response { Inaccurate }
+import ./samples { beam, divided_beam, ea, ei, fixed, pin, portal, roller, two_bars }
+
+fn on_joint(load: JointLoad) -> LoadCase { LoadCase { name: "load", joint_loads: [load] } }
+
+fn respond(frame: Model, case: LoadCase) -> Response {
+  :solved(results) = analyze(Model { ..frame, cases: [case] }) else panic("it's unstable")
+  results.get(case.name) else panic("the case is missing")
+}
+
+fn Response.moved(self, joint: Str) -> List<F64> {
+  found = @displacement(joint) else panic("no such joint")
+  if found.rotation is some(rotation) { [found.x, found.y, rotation] } else { [found.x, found.y] }
+}
+
+fn Response.held(self, joint: Str) -> List<F64> {
+  found = @reaction(joint) else panic("no such support")
+  [found.fx, found.fy, found.moment]
+}
+
+fn expect_near(found: [F64], wanted: [F64]) {
+  expect found.size == wanted.size
+  for i, value in wanted {
+    expect (found[i] - value).abs() <= 1e-10 * value.abs() + 1e-13
+  }
+}
+
+test "a cantilever with a load at its tip" {
+  response = respond(beam(4.0, [fixed("A")]), on_joint(JointLoad { joint: "B", fx: 5.0, fy: -3.0 }))
+  expect_near(response.moved("B"), [20.0 / ea, -3.0 * 64.0 / (3.0 * ei), -3.0 * 16.0 / (2.0 * ei)])
+  expect_near(response.held("A"), [-5.0, 3.0, 12.0])
+  expect response.reaction("B") is none
+}
+
+test "a load on a support goes straight into it" {
+  load = JointLoad { joint: "A", fx: 1.0, fy: 2.0, moment: 3.0 }
+  response = respond(beam(4.0, [fixed("A"), fixed("B")]), on_joint(load))
+  expect response.held("A") == [-1.0, -2.0, -3.0]
+}
+
+test "a truss is solved, though its joints have no rotation" {
+  frame = two_bars((0.0, 0.0), (4.0, 3.0), (8.0, 0.0))
+  response = respond(frame, on_joint(JointLoad { joint: "B", fy: -12.0 }))
+  expect_near(response.moved("B"), [0.0, -10.0 * 5.0 / ea / 0.6])
+  expect_near(response.held("A"), [8.0, 6.0, 0.0])
+}
+
+test "an unstable frame gets no numbers, even if its loads wouldn't move it" {
+  cases = [on_joint(JointLoad { joint: "B", fy: -1.0 })]
+  expect analyze(Model { ..beam(4.0, [roller("A"), roller("B")]), cases }) is :unstable([_])
+}
+
+test "a beam that's 1e18 times as stiff as its columns acts as a rigid one" {
+  var frame = portal([fixed("A"), fixed("D")])
+  for edit member in frame.members { member.ea = ea * 1e18 }
+  frame.members[1].ei = ei * 1e18
+  response = respond(frame, on_joint(JointLoad { joint: "B", fx: 10.0 }))
+  expect_near(response.moved("C"), [5.0 * 27.0 / (12.0 * ei), 0.0, 0.0])
+  expect_near(response.held("D"), [-5.0, 3.75, 7.5])
+}
+
+test "a cantilever in thousands of pieces bends as one piece does" {
+  frame = divided_beam(4.0, 3000, [fixed("0")])
+  response = respond(frame, on_joint(JointLoad { joint: "3000", fy: -3.0 }))
+  expect_near(response.moved("3000"), [0.0, -64.0 / ei, -24.0 / ei])
+}
+
+test "numbers that floats can't handle are refused, and not answered wrongly" {
+  var frame = portal([fixed("A"), fixed("D")])
+  expect respond(frame, on_joint(JointLoad { joint: "B", fx: 1e308 })) fails Inaccurate { .. }
+  frame.members[1].ea = 1e60
+  expect respond(frame, on_joint(JointLoad { joint: "B", fx: 1.0 })) fails Inaccurate { .. }
+}
+
+// Returns what's wrong with these cases, on a simply supported beam that's 4 long.
+fn complaint(cases: [LoadCase]) -> Text {
+  _ = analyze(Model { ..beam(4.0, [pin("A"), roller("B")]), cases }) catch e { return "{e}" }
+  "nothing"
+}
+
+test "a mistake in a case is named" {
+  expect complaint([on_joint(JointLoad { joint: "Z" })])
+    == `case "load": there's no joint named "Z"`
+  expect complaint([on_joint(JointLoad { joint: "A", fy: F64.nan() })])
+    == `case "load": fy must be a finite number`
+  expect complaint([LoadCase { name: "a" }, LoadCase { name: "a" }])
+    == `case "a": its name is used twice`
+}

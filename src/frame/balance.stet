@@ -1,0 +1,35 @@
+// Adds up the forces from outside the frame, to check that they cancel. This is plain statics, and
+// shares nothing with the stiffness method whose answer it checks.
+import ./force { Force }
+import ./structure { Structure }
+
+// The share of the forces on a frame that may be left unbalanced.
+internal const tolerance = 1e-9
+
+internal type Tally {
+  pub readonly lever: F64,       // the length that compares a moment with a force
+  pub readonly size: F64 = 0.0,  // all the forces' sizes added up, so that none cancel
+  net: Force = Force {},         // with its moment about the pivot
+  pivot: (F64, F64),
+}
+
+internal fn Tally.new(structure: Structure) -> Tally {
+  // A pivot on the frame keeps the moments small, even if it's far from the origin.
+  pivot = structure.joints.first().map(joint => (joint.x, joint.y)) else (0.0, 0.0)
+  Tally { lever: structure.extent(), pivot }
+}
+
+internal fn Tally.add(edit self, force: Force, x: F64, y: F64) {
+  @net += force
+  @net.moment += (x - @pivot.0) * force.fy - (y - @pivot.1) * force.fx
+  @size += force.fx.abs() + force.fy.abs() + force.moment.abs() / @lever
+}
+
+// Nothing is balanced once a number has overflowed.
+internal fn Tally.is_balanced(self) -> Bool {
+  allowed = tolerance * @size
+  (@size * @lever).is_finite()
+    and @net.fx.abs() <= allowed
+    and @net.fy.abs() <= allowed
+    and @net.moment.abs() <= allowed * @lever
+}

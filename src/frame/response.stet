@@ -1,0 +1,87 @@
+// What a stable frame does under one case or combination.
+import ./balance { Tally, tolerance }
+import ./force { Force }
+import ./loading { Loading }
+import ./solver { State }
+import ./structure { Structure, freedom }
+
+// The lists are in the order of the model's joints.
+pub type Response {
+  pub readonly name: Text,
+  pub readonly displacements: List<Displacement>,
+  pub readonly reactions: List<Reaction>,
+}
+
+// A joint has no rotation if every member there is hinged and no support holds it.
+pub data Displacement { joint: Text, x: F64, y: F64, rotation: F64? }
+
+// What a support exerts on the frame. It's zero in a direction that the support doesn't hold.
+pub data Reaction { joint: Text, fx: F64, fy: F64, moment: F64 }
+
+// The frame is stable, but floats can't hold its answer for this case or combination.
+pub data Inaccurate { name: Text }
+
+pub Inaccurate is Shown {
+  fn text(self) -> Text {
+    "the forces for \"{@name}\" can't be balanced accurately, because the frame is nearly a "
+      + "mechanism or its numbers are too far apart in size"
+  }
+}
+
+pub fn Response.displacement(self, joint: Str) -> Displacement? {
+  @displacements.first_where(displacement => displacement.joint == joint)
+}
+
+pub fn Response.reaction(self, joint: Str) -> Reaction? {
+  @reactions.first_where(reaction => reaction.joint == joint)
+}
+
+// This is the only way to make a Response, so none can skip the check.
+internal fn Response.new(structure: Structure, loading: Loading, state: State) -> Response {
+  claim if succeeds {
+    with_reactions(loading.tally, result.reactions, structure).is_balanced()
+  }
+
+  reactions = reactions_in(state, structure)
+  tally = with_reactions(loading.tally, reactions, structure)
+  is_accurate = tally.is_balanced() and state.error <= tolerance * tally.size
+  if not is_accurate { fail Inaccurate { name: loading.name } }
+
+  Response { name: loading.name, displacements: displacements_in(state, structure), reactions }
+}
+
+fn with_reactions(take tally: Tally, reactions: [Reaction], structure: Structure) -> Tally {
+  for reaction in reactions {
+    at = structure.joint_named(reaction.joint) catch _ { panic("a reaction is at a joint") }
+    force = Force { fx: reaction.fx, fy: reaction.fy, moment: reaction.moment }
+    tally.add(force, structure.joints[at].x, structure.joints[at].y)
+  }
+
+  tally
+}
+
+fn reactions_in(state: State, structure: Structure) -> List<Reaction> {
+  var reactions = List<Reaction>()
+  for at, joint in structure.joints {
+    if not structure.is_supported(at) { continue }
+    force = Force {} - state.unbalanced[at]
+    reactions.push(Reaction {
+      joint: joint.name,
+      fx: if structure.is_held[freedom(at, :x)] { force.fx } else { 0.0 },
+      fy: if structure.is_held[freedom(at, :y)] { force.fy } else { 0.0 },
+      moment: if structure.is_held[freedom(at, :rotation)] { force.moment } else { 0.0 },
+    })
+  }
+
+  reactions
+}
+
+fn displacements_in(state: State, structure: Structure) -> List<Displacement> {
+  has_rotation = structure.has_rotations()
+  List.filled_by(structure.joints.size, at => Displacement {
+    joint: structure.joints[at].name,
+    x: state.movements[freedom(at, :x)].high,
+    y: state.movements[freedom(at, :y)].high,
+    rotation: if has_rotation[at] { state.movements[freedom(at, :rotation)].high } else { none },
+  })
+}
