@@ -4,7 +4,7 @@ import ./mistakes { add_name, checking }
 import ./model { Model }
 import ./response { Response }
 import ./solver { Solver }
-import ./stability { Mechanism, find_mechanisms }
+import ./stability { Mechanism, find_mechanisms, spinning_joints }
 import ./structure { Structure }
 import ./unknowns { Unknowns }
 
@@ -24,7 +24,7 @@ pub fn analyze(model: Model) -> Outcome {
   structure = Structure(model)
   cases = case_loadings(model, structure)
   unknowns = Unknowns(structure)
-  mechanisms = find_mechanisms(structure, unknowns)
+  mechanisms = find_mechanisms(structure, unknowns) + spinning_joints(structure, cases)
   if not mechanisms.is_empty() { return :unstable(mechanisms) }
 
   solver = Solver(structure, unknowns)

@@ -2,6 +2,7 @@
 import ./model { JointLoad, LoadCase }
 import ./response { Inaccurate }
 import ./samples { beam, divided_beam, ea, ei, fixed, pin, portal, roller, two_bars }
+import ./stability { Movement }
 
 fn on_joint(load: JointLoad) -> LoadCase { LoadCase { name: "load", joint_loads: [load] } }
 
@@ -50,6 +51,17 @@ test "a truss is solved, though its joints have no rotation" {
 test "an unstable frame gets no numbers, even if its loads wouldn't move it" {
   cases = [on_joint(JointLoad { joint: "B", fy: -1.0 })]
   expect analyze(Model { ..beam(4.0, [roller("A"), roller("B")]), cases }) is :unstable([_])
+}
+
+test "a moment spins a joint where every member is hinged, unless a support holds it" {
+  var frame = two_bars((0.0, 0.0), (4.0, 3.0), (8.0, 0.0))
+  twist = on_joint(JointLoad { joint: "A", moment: 2.0 })
+  :unstable([spin]) = analyze(Model { ..frame, cases: [twist] }) else panic("not one mechanism")
+  expect spin.movements == [Movement { joint: "A", direction: :rotation, is_positive: true }]
+
+  frame.supports[0] = fixed("A")
+  expect respond(frame, twist).held("A") == [0.0, 0.0, -2.0]
+  expect respond(frame, twist).moved("A") == [0.0, 0.0, 0.0]
 }
 
 test "a beam that's 1e18 times as stiff as its columns acts as a rigid one" {

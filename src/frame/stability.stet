@@ -6,6 +6,7 @@ import math
 import random
 import ./deformation { deformations }
 import ./factor { Entry, Factor, Row }
+import ./loading { Loading }
 import ./model { Direction }
 import ./structure { Structure, direction_of, joint_of }
 import ./unknowns { Unknowns }
@@ -50,6 +51,22 @@ internal fn find_mechanisms(structure: Structure, unknowns: Unknowns) -> List<Me
     movements: movements_in(push_prop(factor, rows, column, size), structure, unknowns),
     restraint: restraint_at(unknowns.freedoms[column], structure),
   })
+}
+
+// A joint with no rotation of its own does no harm, until a case puts a moment on it. Nothing can
+// resist that, so the joint spins.
+internal fn spinning_joints(structure: Structure, cases: [Loading]) -> List<Mechanism> {
+  var spins = List<Mechanism>()
+  for at, has_rotation in structure.has_rotations() {
+    if has_rotation or cases.all(case => case.on_joints[at].moment == 0.0) { continue }
+    joint = structure.joints[at].name
+    spins.push(Mechanism {
+      movements: [Movement { joint, direction: :rotation, is_positive: true }],
+      restraint: Restraint { joint, direction: :rotation },
+    })
+  }
+
+  spins
 }
 
 // A row for each deformation of each member. A rotation is measured by how far it swings its
