@@ -1,10 +1,12 @@
 // Whole analyses, against the formulas in engineers' handbooks.
-import ./model { JointLoad, LoadCase }
+import ./model { DistributedLoad, JointLoad, LoadCase, PointLoad }
 import ./response { Inaccurate }
-import ./samples { beam, divided_beam, ea, ei, fixed, pin, portal, roller, two_bars }
+import ./samples { beam, divided_beam, ea, ei, fixed, joints_at, pin, portal, roller, two_bars }
 import ./stability { Movement }
 
 fn on_joint(load: JointLoad) -> LoadCase { LoadCase { name: "load", joint_loads: [load] } }
+fn at_point(load: PointLoad) -> LoadCase { LoadCase { name: "load", point_loads: [load] } }
+fn along(load: DistributedLoad) -> LoadCase { LoadCase { name: "load", distributed_loads: [load] } }
 
 fn respond(frame: Model, case: LoadCase) -> Response {
   :solved(results) = analyze(Model { ..frame, cases: [case] }) else panic("it's unstable")
@@ -39,6 +41,42 @@ test "a load on a support goes straight into it" {
   load = JointLoad { joint: "A", fx: 1.0, fy: 2.0, moment: 3.0 }
   response = respond(beam(4.0, [fixed("A"), fixed("B")]), on_joint(load))
   expect response.held("A") == [-1.0, -2.0, -3.0]
+}
+
+test "a uniform load on a beam, with each kind of end" {
+  load = along(DistributedLoad { member: "AB", wy: -2.0 })
+  ends = [fixed("A"), fixed("B")]
+  expect_near(respond(beam(6.0, ends), load).held("A"), [0.0, 6.0, 6.0])
+  expect_near(respond(beam(6.0, ends, :end), load).held("A"), [0.0, 7.5, 9.0])
+  expect_near(respond(beam(6.0, ends, :start), load).held("B"), [0.0, 7.5, -9.0])
+  expect_near(respond(beam(6.0, ends, :both), load).held("B"), [0.0, 6.0, 0.0])
+  expect_near(respond(beam(6.0, [pin("A"), roller("B")]), load).moved("B"), [0.0, 0.0, 18.0 / ei])
+}
+
+test "point, triangular and partial loads on a beam with fixed ends" {
+  frame = beam(6.0, [fixed("A"), fixed("B")])
+  point = at_point(PointLoad { member: "AB", at: 2.0, fx: 3.0, fy: -27.0 })
+  expect_near(respond(frame, point).held("A"), [-2.0, 20.0, 24.0])
+  couple = at_point(PointLoad { member: "AB", at: 3.0, moment: 8.0 })
+  expect_near(respond(frame, couple).held("A"), [0.0, 2.0, 2.0])
+  triangle = along(DistributedLoad { member: "AB", wy_end: -10.0 })
+  expect_near(respond(frame, triangle).held("B"), [0.0, 21.0, -18.0])
+  half = along(DistributedLoad { member: "AB", wy: -16.0, from: 3.0 })
+  expect_near(respond(frame, half).held("A"), [0.0, 9.0, 15.0])
+}
+
+test "a load on a sloping member follows the frame's axes or its own" {
+  frame = Model { ..beam(1.0, [fixed("A")]), joints: joints_at([(0.0, 0.0), (3.0, 4.0)]) }
+  weight = DistributedLoad { member: "AB", wy: -2.0 }
+  expect_near(respond(frame, along(weight)).held("A"), [0.0, 10.0, 15.0])
+  pressure = DistributedLoad { ..weight, axes: :local }
+  expect_near(respond(frame, along(pressure)).held("A"), [-8.0, 6.0, 25.0])
+}
+
+test "a load at the tip is accepted, though rounding has shortened the member" {
+  frame = Model { ..beam(1.0, [fixed("A")]), joints: joints_at([(0.1, 0.0), (0.3, 0.0)]) }
+  load = at_point(PointLoad { member: "AB", at: 0.2, fy: -5.0 })
+  expect_near(respond(frame, load).held("A"), [0.0, 5.0, 1.0])
 }
 
 test "a truss is solved, though its joints have no rotation" {
@@ -99,4 +137,15 @@ test "a mistake in a case is named" {
     == `case "load": fy must be a finite number`
   expect complaint([LoadCase { name: "a" }, LoadCase { name: "a" }])
     == `case "a": its name is used twice`
+}
+
+test "a load that isn't on its member is refused" {
+  expect complaint([at_point(PointLoad { member: "Z", at: 1.0 })])
+    == `case "load": there's no member named "Z"`
+  at = each(-0.5, 4.001, F64.nan())
+  off = "case \"load\": {at} isn't on \"AB\", which is 4 long"
+  expect complaint([at_point(PointLoad { member: "AB", at })]) == off
+  expect complaint([along(DistributedLoad { member: "AB", to: at })]) == off
+  expect complaint([along(DistributedLoad { member: "AB", from: 3.0, to: 1.0 })])
+    == `case "load": a load on "AB" must end after it begins`
 }

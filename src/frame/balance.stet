@@ -19,9 +19,10 @@ internal fn Tally.new(structure: Structure) -> Tally {
   Tally { lever: structure.extent(), pivot }
 }
 
-internal fn Tally.add(edit self, force: Force, x: F64, y: F64) {
+// Adds a force that acts at a point, or at an offset from it.
+internal fn Tally.add(edit self, force: Force, x: F64, y: F64, offset: (F64, F64) = (0.0, 0.0)) {
   @net += force
-  @net.moment += (x - @pivot.0) * force.fy - (y - @pivot.1) * force.fx
+  @net.moment += (x - @pivot.0 + offset.0) * force.fy - (y - @pivot.1 + offset.1) * force.fx
   @size += force.fx.abs() + force.fy.abs() + force.moment.abs() / @lever
 }
 

@@ -1,22 +1,31 @@
 // The loads that act together in one solution, once they have been checked.
 import ./balance { Tally }
 import ./force { Force }
-import ./mistakes { finite }
-import ./model { JointLoad, LoadCase }
-import ./structure { Structure }
+import ./mistakes { Mistake, finite }
+import ./model { Axes, DistributedLoad, JointLoad, LoadCase, PointLoad }
+import ./span { Point, SpanLoads, Spread, place_on }
+import ./structure { Bar, Structure }
 
 internal type Loading {
   pub readonly name: Text,
   pub readonly on_joints: List<Force>,
+  pub readonly on_bars: List<SpanLoads>,
   pub readonly tally: Tally,  // of every load
 }
 
 internal fn Loading.new(name: Str, structure: Structure) -> Loading {
-  Loading { name, on_joints: List.filled(structure.joints.size, Force {}), tally: Tally(structure) }
+  Loading {
+    name,
+    on_joints: List.filled(structure.joints.size, Force {}),
+    on_bars: List.filled(structure.bars.size, SpanLoads {}),
+    tally: Tally(structure),
+  }
 }
 
 internal fn Loading.add_case(edit self, structure: Structure, case: LoadCase) {
   for load in case.joint_loads { @add_joint_load(structure, load) }
+  for load in case.point_loads { @add_point_load(structure, load) }
+  for load in case.distributed_loads { @add_distributed_load(structure, load) }
 }
 
 fn Loading.add_joint_load(edit self, structure: Structure, load: JointLoad) {
@@ -24,6 +33,59 @@ fn Loading.add_joint_load(edit self, structure: Structure, load: JointLoad) {
   force = finite_force(load.fx, load.fy, load.moment)
   @on_joints[joint] += force
   @tally.add(force, structure.joints[joint].x, structure.joints[joint].y)
+}
+
+fn Loading.add_point_load(edit self, structure: Structure, load: PointLoad) {
+  position = structure.bar_named(load.member)
+  bar = structure.bars[position]
+  at = distance_on(bar, load.at)
+  force = finite_force(load.fx, load.fy, load.moment)
+  @on_bars[position].points.push(Point { at, force: to_local(force, load.axes, bar) })
+  @count(structure, bar, at, to_global(force, load.axes, bar))
+}
+
+fn Loading.add_distributed_load(edit self, structure: Structure, load: DistributedLoad) {
+  position = structure.bar_named(load.member)
+  bar = structure.bars[position]
+  from = distance_on(bar, load.from)
+  to = distance_on(bar, load.to else bar.length)
+  if to <= from { fail Mistake.backward_load(bar.name) }
+
+  first = Force { fx: finite(load.wx, "wx"), fy: finite(load.wy, "wy") }
+  last = Force {
+    fx: finite(load.wx_end else load.wx, "wx_end"),
+    fy: finite(load.wy_end else load.wy, "wy_end"),
+  }
+
+  @on_bars[position].spreads.push(Spread {
+    from,
+    to,
+    first: to_local(first, load.axes, bar),
+    last: to_local(last, load.axes, bar),
+  })
+
+  // The load is two triangles, each of which acts a third of the way from its tall side.
+  width = to - from
+  @count(structure, bar, from + width / 3.0, to_global(first, load.axes, bar) * (width / 2.0))
+  @count(structure, bar, to - width / 3.0, to_global(last, load.axes, bar) * (width / 2.0))
+}
+
+// Adds a force that acts on a member to the tally.
+fn Loading.count(edit self, structure: Structure, bar: Bar, at: F64, force: Force) {
+  start = structure.joints[bar.start]
+  @tally.add(force, start.x, start.y, offset: (at * bar.cos, at * bar.sin))
+}
+
+fn distance_on(bar: Bar, distance: F64) -> F64 {
+  place_on(bar.length, distance) else fail Mistake.off_member(bar.name, distance, bar.length)
+}
+
+fn to_local(force: Force, axes: Axes, bar: Bar) -> Force {
+  if axes is :local { force } else { force.turned(bar.cos, -bar.sin) }
+}
+
+fn to_global(force: Force, axes: Axes, bar: Bar) -> Force {
+  if axes is :global { force } else { force.turned(bar.cos, bar.sin) }
 }
 
 fn finite_force(fx: F64, fy: F64, moment: F64) -> Force {

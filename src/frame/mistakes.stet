@@ -7,11 +7,14 @@ pub type Mistake =
   | blank_name
   | repeated_name
   | unknown_joint(name: Text)
+  | unknown_member(name: Text)
   | not_finite(field: Text)
   | not_positive(field: Text)
   | no_length
   | second_support
   | holds_nothing
+  | off_member(name: Text, distance: F64, length: F64)
+  | backward_load(member: Text)
 
 pub InvalidModel is Shown {
   fn text(self) -> Text { "{@place}: {@mistake.message()}" }
@@ -22,11 +25,14 @@ fn Mistake.message(self) -> Text {
     :blank_name => "its name is blank"
     :repeated_name => "its name is used twice"
     :unknown_joint(name) => "there's no joint named \"{name}\""
+    :unknown_member(name) => "there's no member named \"{name}\""
     :not_finite(field) => "{field} must be a finite number"
     :not_positive(field) => "{field} must be above zero"
     :no_length => "its two ends are at the same point"
     :second_support => "that joint already has a support"
     :holds_nothing => "it must hold at least one direction"
+    :off_member(name, distance, length) => "{distance} isn't on \"{name}\", which is {length} long"
+    :backward_load(member) => "a load on \"{member}\" must end after it begins"
   }
 }
 

@@ -37,6 +37,37 @@ pub table Hinges | at_start: Bool | at_end: Bool {
 pub data Support { joint: Text, holds: List<Direction> }
 
 // Loads that act together, such as snow or wind.
-pub data LoadCase { name: Text, joint_loads: List<JointLoad> = [] }
+pub data LoadCase {
+  name: Text,
+  joint_loads: List<JointLoad> = [],
+  point_loads: List<PointLoad> = [],
+  distributed_loads: List<DistributedLoad> = [],
+}
 
 pub data JointLoad { joint: Text, fx: F64 = 0.0, fy: F64 = 0.0, moment: F64 = 0.0 }
+
+// A load along a member is given in the frame's axes or in the member's own, where x runs from its
+// start to its end, and y is a quarter turn counterclockwise from that.
+pub type Axes = global | local
+
+pub data PointLoad {
+  member: Text,
+  at: F64,  // the distance from the member's start
+  fx: F64 = 0.0,
+  fy: F64 = 0.0,
+  moment: F64 = 0.0,
+  axes: Axes = :global,
+}
+
+// A force for each unit of the member's length. Unless it says otherwise, it's uniform and covers
+// the whole member. It can change evenly, from `wx` and `wy` at `from` to `wx_end` and `wy_end`.
+pub data DistributedLoad {
+  member: Text,
+  wx: F64 = 0.0,
+  wy: F64 = 0.0,
+  wx_end: F64? = none,
+  wy_end: F64? = none,
+  from: F64 = 0.0,
+  to: F64? = none,
+  axes: Axes = :global,
+}

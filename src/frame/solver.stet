@@ -61,7 +61,12 @@ fn Solver.state_at(
   structure: Structure,
   loading: Loading,
 ) -> State {
-  end_forces = structure.bars.map(bar => elastic_forces(bar, structure, movements))
+  end_forces = List.filled_by(structure.bars.size, i => {
+    bar = structure.bars[i]
+    locked = loading.on_bars[i].locked_forces(bar.length, bar.hinges)
+    locked + elastic_forces(bar, structure, movements)
+  })
+
   var unbalanced = loading.on_joints
   for i, bar in structure.bars {
     unbalanced[bar.start] -= end_forces[i].start.turned(bar.cos, bar.sin)

@@ -49,6 +49,10 @@ internal fn Structure.joint_named(self, name: Str) -> Size {
   @joint_positions.get(name) else fail Mistake.unknown_joint(name)
 }
 
+internal fn Structure.bar_named(self, name: Str) -> Size {
+  @bar_positions.get(name) else fail Mistake.unknown_member(name)
+}
+
 internal fn Structure.is_supported(self, joint: Size) -> Bool {
   Direction.all.any(direction => @is_held[freedom(joint, direction)])
 }

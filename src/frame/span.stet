@@ -1,0 +1,76 @@
+// The loads along one member, in its own axes, and the forces that they cause while it can't move.
+import ./force { EndForces, Force }
+import ./model { Hinges }
+
+internal data SpanLoads { points: List<Point> = [], spreads: List<Spread> = [] }
+
+// `at`, `from` and `to` are distances from the member's start.
+internal data Point { at: F64, force: Force }
+
+// A force for each unit of length, which changes evenly from `first` to `last`.
+internal data Spread { from: F64, to: F64, first: Force, last: Force }
+
+// Returns none if this distance isn't on the member. A length is worked out from coordinates, so a
+// distance that's within rounding of an end counts as that end.
+internal fn place_on(length: F64, distance: F64) -> F64? {
+  rounding = 1e-9 * length
+  if distance.abs() <= rounding { return 0.0 }
+  if (distance - length).abs() <= rounding { return length }
+  if 0.0 < distance < length { distance } else { none }
+}
+
+internal fn Spread.intensity(self, at: F64) -> Force {
+  @first + (@last - @first) * ((at - @from) / (@to - @from))
+}
+
+// Three point loads that can stand in for this one (Gauss-Legendre quadrature). That's exact here,
+// since no effect of a point load is more than a cubic in its position.
+fn Spread.as_points(self) -> List<Point> {
+  half = (@to - @from) / 2.0
+  outer = (3.0 / 5.0).sqrt()
+  [(-outer, 5.0 / 9.0), (0.0, 8.0 / 9.0), (outer, 5.0 / 9.0)].map(((offset, weight)) => {
+    at = @from + half * (1.0 + offset)
+    Point { at, force: @intensity(at) * (half * weight) }
+  })
+}
+
+// What the joints exert on the member while they're locked (the fixed-end forces).
+internal fn SpanLoads.locked_forces(self, length: F64, hinges: Hinges) -> EndForces {
+  var forces = EndForces {}
+  for point in @points + @spreads.flat_map(spread => spread.as_points()) {
+    forces += point.locked_forces(length, hinges)
+  }
+
+  forces
+}
+
+fn Point.locked_forces(self, length: F64, hinges: Hinges) -> EndForces {
+  Force { fx, fy, moment } = @force
+  before = @at / length
+  after = 1.0 - before
+  (start_moment, end_moment) = release(
+    hinges,
+    -fy * length * before * after * after - moment * after * (1.0 - 3.0 * before),
+    fy * length * before * before * after - moment * before * (1.0 - 3.0 * after),
+  )
+
+  end_shear = -fy * before - (moment + start_moment + end_moment) / length
+  EndForces {
+    start: Force { fx: -fx * after, fy: -fy - end_shear, moment: start_moment },
+    end: Force { fx: -fx * before, fy: end_shear, moment: end_moment },
+  }
+}
+
+// Turns the end moments of a member without hinges into those of one that has them. Letting go of
+// one end carries half of its moment over to the other.
+fn release(hinges: Hinges, start: F64, end: F64) -> (F64, F64) {
+  claim not hinges.at_start or result.0 == 0.0
+  claim not hinges.at_end or result.1 == 0.0
+
+  match hinges {
+    :neither => (start, end)
+    :start => (0.0, end - start / 2.0)
+    :end => (start - end / 2.0, 0.0)
+    :both => (0.0, 0.0)
+  }
+}
