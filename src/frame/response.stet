@@ -2,14 +2,16 @@
 import ./balance { Tally, tolerance }
 import ./force { Force }
 import ./loading { Loading }
+import ./sections { MemberForces }
 import ./solver { State }
 import ./structure { Structure, freedom }
 
-// The lists are in the order of the model's joints.
+// The lists are in the order of the model's joints and members.
 pub type Response {
   pub readonly name: Text,
   pub readonly displacements: List<Displacement>,
   pub readonly reactions: List<Reaction>,
+  pub readonly members: List<MemberForces>,
 }
 
 // A joint has no rotation if every member there is hinged and no support holds it.
@@ -36,6 +38,10 @@ pub fn Response.reaction(self, joint: Str) -> Reaction? {
   @reactions.first_where(reaction => reaction.joint == joint)
 }
 
+pub fn Response.member(self, name: Str) -> read MemberForces? {
+  @members.first_where(member => member.name == name)
+}
+
 // This is the only way to make a Response, so none can skip the check.
 internal fn Response.new(structure: Structure, loading: Loading, state: State) -> Response {
   claim if succeeds {
@@ -47,7 +53,12 @@ internal fn Response.new(structure: Structure, loading: Loading, state: State) -
   is_accurate = tally.is_balanced() and state.error <= tolerance * tally.size
   if not is_accurate { fail Inaccurate { name: loading.name } }
 
-  Response { name: loading.name, displacements: displacements_in(state, structure), reactions }
+  displacements = displacements_in(state, structure)
+  members = List.filled_by(structure.bars.size, i => {
+    MemberForces(structure.bars[i], state.end_forces[i], loading.on_bars[i])
+  })
+
+  Response { name: loading.name, displacements, reactions, members }
 }
 
 fn with_reactions(take tally: Tally, reactions: [Reaction], structure: Structure) -> Tally {

@@ -19,25 +19,56 @@ internal fn place_on(length: F64, distance: F64) -> F64? {
   if 0.0 < distance < length { distance } else { none }
 }
 
-internal fn Spread.intensity(self, at: F64) -> Force {
+fn Spread.intensity(self, at: F64) -> Force {
   @first + (@last - @first) * ((at - @from) / (@to - @from))
 }
 
-// Three point loads that can stand in for this one (Gauss-Legendre quadrature). That's exact here,
-// since no effect of a point load is more than a cubic in its position.
-fn Spread.as_points(self) -> List<Point> {
-  half = (@to - @from) / 2.0
+// Three point loads that can stand in for a part of this one (Gauss-Legendre quadrature). That's
+// exact here, since no effect of a point load is more than a cubic in its position.
+fn Spread.as_points(self, from: F64, to: F64) -> List<Point> {
+  if to <= from { return [] }
+  half = (to - from) / 2.0
   outer = (3.0 / 5.0).sqrt()
   [(-outer, 5.0 / 9.0), (0.0, 8.0 / 9.0), (outer, 5.0 / 9.0)].map(((offset, weight)) => {
-    at = @from + half * (1.0 + offset)
+    at = from + half * (1.0 + offset)
     Point { at, force: @intensity(at) * (half * weight) }
   })
+}
+
+// Point loads that stand in for whatever is distributed between two places.
+internal fn SpanLoads.spreads_between(self, from: F64, to: F64) -> List<Point> {
+  @spreads.flat_map(spread => spread.as_points(max(from, spread.from), min(to, spread.to)))
+}
+
+// The member's ends and each place where its load changes abruptly, in order.
+internal fn SpanLoads.breaks(self, length: F64) -> List<F64> {
+  var places: List<F64> = [0.0, length]
+  for point in @points { places.push(point.at) }
+  for spread in @spreads { places.extend([spread.from, spread.to]) }
+  places.sort()
+  places.dedup()
+  places
+}
+
+internal fn SpanLoads.has_point_at(self, at: F64) -> Bool { @points.any(point => point.at == at) }
+
+// The whole distributed load at each end of the stretch between two neighboring breaks.
+internal fn SpanLoads.intensities(self, from: F64, to: F64) -> (Force, Force) {
+  var first = Force {}, last = Force {}
+  for spread in @spreads {
+    if spread.from <= from and to <= spread.to {
+      first += spread.intensity(from)
+      last += spread.intensity(to)
+    }
+  }
+
+  (first, last)
 }
 
 // What the joints exert on the member while they're locked (the fixed-end forces).
 internal fn SpanLoads.locked_forces(self, length: F64, hinges: Hinges) -> EndForces {
   var forces = EndForces {}
-  for point in @points + @spreads.flat_map(spread => spread.as_points()) {
+  for point in @points + @spreads_between(0.0, length) {
     forces += point.locked_forces(length, hinges)
   }
 

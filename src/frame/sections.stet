@@ -1,0 +1,119 @@
+// The forces within a member, at any point along it.
+import ./force { EndForces, Force }
+import ./model { Hinges }
+import ./span { SpanLoads, place_on }
+import ./structure { Bar }
+
+// The forces where a member is cut, `at` from its start. Seen with the start on the left, tension
+// is positive, so is a moment that makes the member sag, and the shear is the moment's slope.
+pub data Section { at: F64, axial: F64, shear: F64, moment: F64 }
+
+// The forces jump at a point load, so a cut there is on one side of it.
+pub type Side = before | after
+
+pub type MemberForces {
+  pub readonly name: Text,
+  pub readonly hinges: Hinges,
+  pub readonly start: Section,  // at the joint, and so outside any load that's on the member's tip
+  pub readonly end: Section,
+  loads: SpanLoads,
+}
+  // A hinge never carries a bending moment.
+  claim not @hinges.at_start or @start.moment == 0.0
+  claim not @hinges.at_end or @end.moment == 0.0
+
+internal fn MemberForces.new(bar: Bar, ends: EndForces, take loads: SpanLoads) -> MemberForces {
+  claim result.hinges == bar.hinges
+
+  EndForces { start, end } = ends
+  start_moment = if bar.hinges.at_start { 0.0 } else { -start.moment }
+  end_moment = if bar.hinges.at_end { 0.0 } else { end.moment }
+  MemberForces {
+    name: bar.name,
+    hinges: bar.hinges,
+    start: Section { at: 0.0, axial: -start.fx, shear: start.fy, moment: start_moment },
+    end: Section { at: bar.length, axial: end.fx, shear: -end.fy, moment: end_moment },
+    loads,
+  }
+}
+
+pub fn MemberForces.length(self) -> F64 { @end.at }
+
+// Returns the forces at this distance from the start, or none if that isn't on the member.
+pub fn MemberForces.section(self, at: F64, side: Side = :before) -> Section? {
+  @cut(try place_on(@length(), at), side)
+}
+
+// Works in from the nearer end, so that the moment at a hinge picks up no rounding.
+fn MemberForces.cut(self, at: F64, side: Side) -> Section {
+  is_from_start = at <= @length() / 2.0
+  (base, sign) = if is_from_start { (@start, 1.0) } else { (@end, -1.0) }
+  var passed = @loads.spreads_between(min(base.at, at), max(base.at, at))
+  for point in @loads.points {
+    is_before_cut = point.at < at or (point.at == at and side is :after)
+    if is_before_cut == is_from_start { passed.push(point) }
+  }
+
+  var total = Force {}  // with its moment about the cut
+  for point in passed {
+    total += point.force
+    total.moment += (point.at - at) * point.force.fy
+  }
+
+  Section {
+    at,
+    axial: base.axial - sign * total.fx,
+    shear: base.shear + sign * total.fy,
+    moment: base.moment + base.shear * (at - base.at) - sign * total.moment,
+  }
+}
+
+// Returns the sections that describe the member, in order: its ends, both sides of each point load,
+// the ends of each distributed load, and every peak between those. So the greatest and least of
+// each force are among them. `divisions` adds the points that cut it into that many equal parts.
+pub fn MemberForces.sections(self, divisions: Int = 1) -> List<Section> {
+  require divisions >= 1
+
+  marks = List.filled_by(divisions - 1, i => @length() * F64(i + 1) / F64(divisions))
+  breaks = @loads.breaks(@length())
+  var sections: List<Section> = [@start]
+  for i in 1..breaks.size {
+    (from, to) = (breaks[i - 1], breaks[i])
+    if @loads.has_point_at(from) { sections.push(@cut(from, :after)) }
+    for at in apart(@peaks(from, to) + marks, from, to) { sections.push(@cut(at, :before)) }
+    if to < @length() or @loads.has_point_at(to) { sections.push(@cut(to, :before)) }
+  }
+
+  sections.push(@end)
+  sections
+}
+
+// Where a force's slope is zero, for the load that runs between two neighboring breaks.
+fn MemberForces.peaks(self, from: F64, to: F64) -> List<F64> {
+  (first, last) = @loads.intensities(from, to)
+  change = last - first
+  width = to - from
+  shares = roots(0.0, change.fx, first.fx)
+    + roots(0.0, change.fy, first.fy)
+    + roots(change.fy * width / 2.0, first.fy * width, @cut(from, :after).shear)
+  shares.map(share => from + share * width)
+}
+
+// The real roots of a t² + b t + c, by the form that stays accurate when a is nearly zero.
+fn roots(a: F64, b: F64, c: F64) -> List<F64> {
+  size = max(a.abs(), max(b.abs(), c.abs()))  // Dividing by this keeps the squares in range.
+  discriminant = (b / size).powi(2) - 4.0 * (a / size) * (c / size)
+  q = -(b + size * discriminant.sqrt().copysign(b)) / 2.0
+  [q / a, c / q].filter(root => root.is_finite())
+}
+
+// The places that are between two others, in order, without those that only rounding sets apart.
+fn apart(places: [F64], from: F64, to: F64) -> List<F64> {
+  gap = 1e-7 * (to - from)
+  var kept = List<F64>()
+  for at in places.sorted() {
+    if (kept.last() else from) + gap < at < to - gap { kept.push(at) }
+  }
+
+  kept
+}
