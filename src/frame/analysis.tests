@@ -1,5 +1,5 @@
 // Whole analyses, against the formulas in engineers' handbooks.
-import ./model { DistributedLoad, JointLoad, LoadCase, PointLoad }
+import ./model { Direction, DistributedLoad, JointLoad, LoadCase, PointLoad, Settlement }
 import ./response { Inaccurate }
 import ./samples { beam, divided_beam, ea, ei, fixed, joints_at, pin, portal, roller, two_bars }
 import ./stability { Movement }
@@ -7,6 +7,10 @@ import ./stability { Movement }
 fn on_joint(load: JointLoad) -> LoadCase { LoadCase { name: "load", joint_loads: [load] } }
 fn at_point(load: PointLoad) -> LoadCase { LoadCase { name: "load", point_loads: [load] } }
 fn along(load: DistributedLoad) -> LoadCase { LoadCase { name: "load", distributed_loads: [load] } }
+
+fn settling(joint: Str, direction: Direction, amount: F64) -> LoadCase {
+  LoadCase { name: "load", settlements: [Settlement { joint, direction, amount }] }
+}
 
 fn respond(frame: Model, case: LoadCase) -> Response {
   :solved(results) = analyze(Model { ..frame, cases: [case] }) else panic("it's unstable")
@@ -79,6 +83,23 @@ test "a load at the tip is accepted, though rounding has shortened the member" {
   expect_near(respond(frame, load).held("A"), [0.0, 5.0, 1.0])
 }
 
+test "a support that sinks or turns bends a beam with fixed ends" {
+  frame = beam(5.0, [fixed("A"), fixed("B")])
+  sunk = respond(frame, settling("B", :y, -0.01))
+  expect sunk.moved("B") == [0.0, -0.01, 0.0]
+  expect_near(sunk.held("A"), [0.0, 0.12 * ei / 125.0, 0.06 * ei / 25.0])
+  turned = respond(frame, settling("B", :rotation, 0.01))
+  expect_near(turned.held("B"), [0.0, -0.06 * ei / 25.0, 0.04 * ei / 5.0])
+}
+
+test "a frame with just enough supports follows a settlement without any force" {
+  var frame = portal([pin("A"), roller("D")])
+  frame.members[2].ea = each(ea, ea * 1e15)
+  response = respond(frame, settling("D", :y, -0.02))
+  expect_near(response.moved("C"), [0.015, -0.02, -0.005])
+  expect_near(response.held("A"), [0.0, 0.0, 0.0])
+}
+
 test "a truss is solved, though its joints have no rotation" {
   frame = two_bars((0.0, 0.0), (4.0, 3.0), (8.0, 0.0))
   response = respond(frame, on_joint(JointLoad { joint: "B", fy: -12.0 }))
@@ -148,4 +169,10 @@ test "a load that isn't on its member is refused" {
   expect complaint([along(DistributedLoad { member: "AB", to: at })]) == off
   expect complaint([along(DistributedLoad { member: "AB", from: 3.0, to: 1.0 })])
     == `case "load": a load on "AB" must end after it begins`
+}
+
+test "only a direction that a support holds can settle" {
+  expect complaint([settling("B", :x, 0.1)])
+    == `case "load": "B" can't settle in x, since no support holds it that way`
+  expect complaint([settling("B", :y, F64.nan())]) == `case "load": amount must be a finite number`
 }

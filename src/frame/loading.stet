@@ -2,15 +2,16 @@
 import ./balance { Tally }
 import ./force { Force }
 import ./mistakes { Mistake, finite }
-import ./model { Axes, DistributedLoad, JointLoad, LoadCase, PointLoad }
+import ./model { Axes, DistributedLoad, JointLoad, LoadCase, PointLoad, Settlement }
 import ./span { Point, SpanLoads, Spread, place_on }
-import ./structure { Bar, Structure }
+import ./structure { Bar, Structure, freedom }
 
 internal type Loading {
   pub readonly name: Text,
   pub readonly on_joints: List<Force>,
   pub readonly on_bars: List<SpanLoads>,
-  pub readonly tally: Tally,  // of every load
+  pub readonly settlements: List<F64>,  // of each freedom
+  pub readonly tally: Tally,            // of every load
 }
 
 internal fn Loading.new(name: Str, structure: Structure) -> Loading {
@@ -18,6 +19,7 @@ internal fn Loading.new(name: Str, structure: Structure) -> Loading {
     name,
     on_joints: List.filled(structure.joints.size, Force {}),
     on_bars: List.filled(structure.bars.size, SpanLoads {}),
+    settlements: List.filled(structure.is_held.size, 0.0),
     tally: Tally(structure),
   }
 }
@@ -26,6 +28,7 @@ internal fn Loading.add_case(edit self, structure: Structure, case: LoadCase) {
   for load in case.joint_loads { @add_joint_load(structure, load) }
   for load in case.point_loads { @add_point_load(structure, load) }
   for load in case.distributed_loads { @add_distributed_load(structure, load) }
+  for settlement in case.settlements { @add_settlement(structure, settlement) }
 }
 
 fn Loading.add_joint_load(edit self, structure: Structure, load: JointLoad) {
@@ -68,6 +71,17 @@ fn Loading.add_distributed_load(edit self, structure: Structure, load: Distribut
   width = to - from
   @count(structure, bar, from + width / 3.0, to_global(first, load.axes, bar) * (width / 2.0))
   @count(structure, bar, to - width / 3.0, to_global(last, load.axes, bar) * (width / 2.0))
+}
+
+fn Loading.add_settlement(edit self, structure: Structure, settlement: Settlement) {
+  at = freedom(structure.joint_named(settlement.joint), settlement.direction)
+  if not structure.is_held[at] {
+    fail Mistake.not_held(settlement.joint, settlement.direction)
+  }
+
+  amount = finite(settlement.amount, "amount")
+  @settlements[at] += amount
+  @tally.add_settlement(settlement.direction, amount)
 }
 
 // Adds a force that acts on a member to the tally.

@@ -1,4 +1,5 @@
 // What can be wrong with a model, and the checks that its parts share.
+import ./model { Direction }
 
 // `place` says where the mistake is, as in `member "AB"`.
 pub data InvalidModel { place: Text, mistake: Mistake }
@@ -15,6 +16,7 @@ pub type Mistake =
   | holds_nothing
   | off_member(name: Text, distance: F64, length: F64)
   | backward_load(member: Text)
+  | not_held(joint: Text, direction: Direction)
 
 pub InvalidModel is Shown {
   fn text(self) -> Text { "{@place}: {@mistake.message()}" }
@@ -33,6 +35,8 @@ fn Mistake.message(self) -> Text {
     :holds_nothing => "it must hold at least one direction"
     :off_member(name, distance, length) => "{distance} isn't on \"{name}\", which is {length} long"
     :backward_load(member) => "a load on \"{member}\" must end after it begins"
+    :not_held(joint, direction) =>
+      "\"{joint}\" can't settle in {direction.name}, since no support holds it that way"
   }
 }
 

@@ -42,6 +42,7 @@ pub data LoadCase {
   joint_loads: List<JointLoad> = [],
   point_loads: List<PointLoad> = [],
   distributed_loads: List<DistributedLoad> = [],
+  settlements: List<Settlement> = [],
 }
 
 pub data JointLoad { joint: Text, fx: F64 = 0.0, fy: F64 = 0.0, moment: F64 = 0.0 }
@@ -71,3 +72,6 @@ pub data DistributedLoad {
   to: F64? = none,
   axes: Axes = :global,
 }
+
+// A support's movement, in a direction that it holds. Sinking is a negative amount in y.
+pub data Settlement { joint: Text, direction: Direction, amount: F64 }

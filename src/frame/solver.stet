@@ -34,7 +34,7 @@ internal fn Solver.new(structure: Structure, take unknowns: Unknowns) -> Solver 
 // One step would be enough without rounding. The others solve for what it left unbalanced, for as
 // long as that helps (iterative refinement).
 internal fn Solver.solve(self, structure: Structure, loading: Loading) -> State {
-  locked = @state_at(List.filled(structure.is_held.size, Wide { high: 0.0 }), structure, loading)
+  locked = @state_at(loading.settlements.map(amount => Wide { high: amount }), structure, loading)
   var best = @step(locked, structure, loading)
   loop {
     next = @step(best, structure, loading)
