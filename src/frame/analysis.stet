@@ -1,7 +1,7 @@
 // The library's entry: `analyze` takes a model and returns what the frame does.
 import ./loading { Loading }
-import ./mistakes { add_name, checking }
-import ./model { Model }
+import ./mistakes { Mistake, add_name, checking, finite }
+import ./model { Combination, LoadCase, Model }
 import ./response { Response }
 import ./solver { Solver }
 import ./stability { Mechanism, find_mechanisms, spinning_joints }
@@ -11,34 +11,60 @@ import ./unknowns { Unknowns }
 // An unstable frame has no numbers to read by mistake.
 pub type Outcome = solved(Results) | unstable(List<Mechanism>)
 
-// In the model's order.
-pub data Results { cases: List<Response> }
+// Both lists are in the model's order.
+pub data Results { cases: List<Response>, combinations: List<Response> }
 
-// Returns the response to the case that has this name.
+// Returns the response to the case or combination that has this name.
 pub fn Results.get(self, name: Str) -> read Response? {
   @cases.first_where(response => response.name == name)
+    else @combinations.first_where(response => response.name == name)
 }
 
 // Fails with a `mistakes.InvalidModel`, or with a `response.Inaccurate`.
 pub fn analyze(model: Model) -> Outcome {
   structure = Structure(model)
-  cases = case_loadings(model, structure)
+  var names = Map<Text, Size>()
+  cases = model.cases.map(case => checking("case", case.name, () => {
+    add_name(edit names, case.name)
+    case_loading(case, structure)
+  }))
+
+  combinations = model.combinations.map(
+    combination => checking("combination", combination.name, () => {
+      add_name(edit names, combination.name)
+      combined_loading(combination, model.cases, structure)
+    })
+  )
+
   unknowns = Unknowns(structure)
   mechanisms = find_mechanisms(structure, unknowns) + spinning_joints(structure, cases)
   if not mechanisms.is_empty() { return :unstable(mechanisms) }
 
   solver = Solver(structure, unknowns)
   :solved(Results {
-    cases: cases.map(loading => Response(structure, loading, solver.solve(structure, loading))),
+    cases: responses(solver, structure, cases),
+    combinations: responses(solver, structure, combinations),
   })
 }
 
-fn case_loadings(model: Model, structure: Structure) -> List<Loading> {
-  var names = Map<Text, Size>()
-  model.cases.map(case => checking("case", case.name, () => {
-    add_name(edit names, case.name)
-    var loading = Loading(case.name, structure)
-    loading.add_case(structure, case)
-    loading
-  }))
+fn case_loading(case: LoadCase, structure: Structure) -> Loading {
+  var loading = Loading(case.name, structure)
+  loading.add_case(structure, case, 1.0)
+  loading
+}
+
+// A combination is solved from its own loads, and not by adding its cases' results. That way it
+// gets its own check of balance, and its own peaks within members.
+fn combined_loading(combination: Combination, cases: [LoadCase], structure: Structure) -> Loading {
+  var loading = Loading(combination.name, structure)
+  for name, factor in combination.factors {
+    case = cases.first_where(case => case.name == name) else fail Mistake.unknown_case(name)
+    loading.add_case(structure, case, finite(factor, "a factor"))
+  }
+
+  loading
+}
+
+fn responses(solver: Solver, structure: Structure, loadings: [Loading]) -> List<Response> {
+  loadings.map(loading => Response(structure, loading, solver.solve(structure, loading)))
 }

@@ -100,6 +100,23 @@ test "a frame with just enough supports follows a settlement without any force" 
   expect_near(response.held("A"), [0.0, 0.0, 0.0])
 }
 
+test "a combination scales and adds its cases, settlements included" {
+  cases = [
+    LoadCase { ..along(DistributedLoad { member: "AB", wy: -2.0 }), name: "snow" },
+    LoadCase { ..on_joint(JointLoad { joint: "B", fx: 3.0 }), name: "wind" },
+    LoadCase { ..settling("B", :y, -0.5), name: "sinking" },
+    LoadCase { ..on_joint(JointLoad { joint: "B", moment: 99.0 }), name: "left out" },
+  ]
+
+  factors: Map<Text, F64> = Map.of_pairs([("snow", 1.5), ("wind", -2.0), ("sinking", 0.5)])
+  combinations = [Combination { name: "storm", factors }]
+  model = Model { ..beam(5.0, [fixed("A"), roller("B")]), cases, combinations }
+  :solved(results) = analyze(model) else panic("it's unstable")
+  storm = results.get("storm") else panic("it's missing")
+  expect_near(storm.held("A"), [6.0, 1.5 * 6.25 + 0.5 * 6.0, 1.5 * 6.25 + 0.5 * 30.0])
+  expect storm.moved("B")[1] == -0.25
+}
+
 test "a truss is solved, though its joints have no rotation" {
   frame = two_bars((0.0, 0.0), (4.0, 3.0), (8.0, 0.0))
   response = respond(frame, on_joint(JointLoad { joint: "B", fy: -12.0 }))
@@ -145,9 +162,12 @@ test "numbers that floats can't handle are refused, and not answered wrongly" {
   expect respond(frame, on_joint(JointLoad { joint: "B", fx: 1.0 })) fails Inaccurate { .. }
 }
 
-// Returns what's wrong with these cases, on a simply supported beam that's 4 long.
-fn complaint(cases: [LoadCase]) -> Text {
-  _ = analyze(Model { ..beam(4.0, [pin("A"), roller("B")]), cases }) catch e { return "{e}" }
+// Returns what's wrong with these loads, on a simply supported beam that's 4 long.
+fn complaint(cases: [LoadCase], combinations: [Combination] = []) -> Text {
+  _ = analyze(Model { ..beam(4.0, [pin("A"), roller("B")]), cases, combinations }) catch e {
+    return "{e}"
+  }
+
   "nothing"
 }
 
@@ -175,4 +195,14 @@ test "only a direction that a support holds can settle" {
   expect complaint([settling("B", :x, 0.1)])
     == `case "load": "B" can't settle in x, since no support holds it that way`
   expect complaint([settling("B", :y, F64.nan())]) == `case "load": amount must be a finite number`
+}
+
+test "a mistake in a combination is named" {
+  cases = [LoadCase { name: "snow" }]
+  expect complaint(cases, [Combination { name: "a", factors: Map.of_pairs([("snw", 1.0)]) }])
+    == `combination "a": there's no case named "snw"`
+  expect complaint(cases, [Combination { name: "a", factors: Map.of_pairs([("snow", F64.nan())]) }])
+    == `combination "a": a factor must be a finite number`
+  expect complaint(cases, [Combination { name: "snow", factors: Map() }])
+    == `combination "snow": its name is used twice`
 }

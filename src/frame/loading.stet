@@ -24,41 +24,46 @@ internal fn Loading.new(name: Str, structure: Structure) -> Loading {
   }
 }
 
-internal fn Loading.add_case(edit self, structure: Structure, case: LoadCase) {
-  for load in case.joint_loads { @add_joint_load(structure, load) }
-  for load in case.point_loads { @add_point_load(structure, load) }
-  for load in case.distributed_loads { @add_distributed_load(structure, load) }
-  for settlement in case.settlements { @add_settlement(structure, settlement) }
+internal fn Loading.add_case(edit self, structure: Structure, case: LoadCase, factor: F64) {
+  for load in case.joint_loads { @add_joint_load(structure, load, factor) }
+  for load in case.point_loads { @add_point_load(structure, load, factor) }
+  for load in case.distributed_loads { @add_distributed_load(structure, load, factor) }
+  for settlement in case.settlements { @add_settlement(structure, settlement, factor) }
 }
 
-fn Loading.add_joint_load(edit self, structure: Structure, load: JointLoad) {
+fn Loading.add_joint_load(edit self, structure: Structure, load: JointLoad, factor: F64) {
   joint = structure.joint_named(load.joint)
-  force = finite_force(load.fx, load.fy, load.moment)
+  force = finite_force(load.fx, load.fy, load.moment) * factor
   @on_joints[joint] += force
   @tally.add(force, structure.joints[joint].x, structure.joints[joint].y)
 }
 
-fn Loading.add_point_load(edit self, structure: Structure, load: PointLoad) {
+fn Loading.add_point_load(edit self, structure: Structure, load: PointLoad, factor: F64) {
   position = structure.bar_named(load.member)
   bar = structure.bars[position]
   at = distance_on(bar, load.at)
-  force = finite_force(load.fx, load.fy, load.moment)
+  force = finite_force(load.fx, load.fy, load.moment) * factor
   @on_bars[position].points.push(Point { at, force: to_local(force, load.axes, bar) })
   @count(structure, bar, at, to_global(force, load.axes, bar))
 }
 
-fn Loading.add_distributed_load(edit self, structure: Structure, load: DistributedLoad) {
+fn Loading.add_distributed_load(
+  edit self,
+  structure: Structure,
+  load: DistributedLoad,
+  factor: F64,
+) {
   position = structure.bar_named(load.member)
   bar = structure.bars[position]
   from = distance_on(bar, load.from)
   to = distance_on(bar, load.to else bar.length)
   if to <= from { fail Mistake.backward_load(bar.name) }
 
-  first = Force { fx: finite(load.wx, "wx"), fy: finite(load.wy, "wy") }
+  first = Force { fx: finite(load.wx, "wx"), fy: finite(load.wy, "wy") } * factor
   last = Force {
     fx: finite(load.wx_end else load.wx, "wx_end"),
     fy: finite(load.wy_end else load.wy, "wy_end"),
-  }
+  } * factor
 
   @on_bars[position].spreads.push(Spread {
     from,
@@ -73,13 +78,13 @@ fn Loading.add_distributed_load(edit self, structure: Structure, load: Distribut
   @count(structure, bar, to - width / 3.0, to_global(last, load.axes, bar) * (width / 2.0))
 }
 
-fn Loading.add_settlement(edit self, structure: Structure, settlement: Settlement) {
+fn Loading.add_settlement(edit self, structure: Structure, settlement: Settlement, factor: F64) {
   at = freedom(structure.joint_named(settlement.joint), settlement.direction)
   if not structure.is_held[at] {
     fail Mistake.not_held(settlement.joint, settlement.direction)
   }
 
-  amount = finite(settlement.amount, "amount")
+  amount = finite(settlement.amount, "amount") * factor
   @settlements[at] += amount
   @tally.add_settlement(settlement.direction, amount)
 }

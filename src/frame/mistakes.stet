@@ -9,6 +9,7 @@ pub type Mistake =
   | repeated_name
   | unknown_joint(name: Text)
   | unknown_member(name: Text)
+  | unknown_case(name: Text)
   | not_finite(field: Text)
   | not_positive(field: Text)
   | no_length
@@ -28,6 +29,7 @@ fn Mistake.message(self) -> Text {
     :repeated_name => "its name is used twice"
     :unknown_joint(name) => "there's no joint named \"{name}\""
     :unknown_member(name) => "there's no member named \"{name}\""
+    :unknown_case(name) => "there's no case named \"{name}\""
     :not_finite(field) => "{field} must be a finite number"
     :not_positive(field) => "{field} must be above zero"
     :no_length => "its two ends are at the same point"

@@ -8,6 +8,7 @@ pub data Model {
   members: List<Member>,
   supports: List<Support> = [],
   cases: List<LoadCase> = [],
+  combinations: List<Combination> = [],
 }
 
 // The three ways that a joint can move.
@@ -75,3 +76,7 @@ pub data DistributedLoad {
 
 // A support's movement, in a direction that it holds. Sinking is a negative amount in y.
 pub data Settlement { joint: Text, direction: Direction, amount: F64 }
+
+// The cases named in `factors`, each scaled by its factor, along with its settlements. A
+// combination can't have the same name as a case.
+pub data Combination { name: Text, factors: Map<Text, F64> }
