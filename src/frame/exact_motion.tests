@@ -1,0 +1,92 @@
+// Checks the mechanisms of random frames against exact arithmetic.
+//
+// Here each member is a rigid body with a rotation of its own, and the equations that tie bodies to
+// joints are ranked in whole numbers modulo a prime. None of this calls the library's code.
+import random
+import ./analysis { analyze }
+import ./drawn { draw_frame, position }
+import ./model { Direction, Model }
+
+const prime = 2_147_483_647
+
+// A weighted sum of variables that has to be zero. Each joint has three, and then each member one.
+type Equation = List<(Int, Int)>
+
+fn variable(joint: Str, direction: Direction) -> Int { 3 * position(joint) + Int(direction) }
+fn whole(value: F64) -> Int { value.to_int() else panic("it's off the grid") }
+
+fn equations(model: Model) -> List<Equation> {
+  var all = List<Equation>()
+  for i, member in model.members {
+    turn = 3 * model.joints.size + i
+    (a, b) = (model.joints[position(member.start)], model.joints[position(member.end)])
+    all.push([(variable(b.name, :x), 1), (variable(a.name, :x), -1), (turn, whole(b.y - a.y))])
+    all.push([(variable(b.name, :y), 1), (variable(a.name, :y), -1), (turn, whole(a.x - b.x))])
+    if member.hinges is :neither | :end { all.push([(variable(a.name, :rotation), 1), (turn, -1)]) }
+    if member.hinges is :neither | :start {
+      all.push([(variable(b.name, :rotation), 1), (turn, -1)])
+    }
+  }
+
+  // The turning of a bare pin isn't a motion of the frame.
+  for joint in model.joints {
+    spin = variable(joint.name, :rotation)
+    if not all.any(terms => terms.any(term => term.0 == spin)) { all.push([(spin, 1)]) }
+  }
+
+  for support in model.supports {
+    for direction in support.holds { all.push([(variable(support.joint, direction), 1)]) }
+  }
+
+  all
+}
+
+// The number of independent motions that leave the `still` variables at zero.
+fn count_motions(model: Model, still: [Int]) -> Int {
+  size = 3 * model.joints.size + model.members.size
+  var rows = List<List<Int>>(), ties = equations(model)
+  for at in still { ties.push([(at, 1)]) }
+  for terms in ties {
+    rows.push(List.filled_by(size, at => terms.sum(term => if term.0 == at { term.1 } else { 0 })))
+  }
+
+  var free = size
+  for column in 0..size {
+    pivot = rows.swap_remove(rows.find_where(row => row[column] != 0) else continue)
+    free -= 1
+    for edit row in rows {
+      lead = row[column]
+      if lead == 0 { continue }
+      for at in column..size {
+        row[at] = (row[at] * pivot[column] - pivot[at] * lead) % prime
+      }
+    }
+  }
+
+  free
+}
+
+test "just the joints and directions that can move are named" (seed: u32) {
+  var rng = random.new(seed)
+  for _ in 0..5 {
+    model = draw_frame(edit rng)
+    motions = count_motions(model, [])
+    :unstable(mechanisms) = analyze(model) else {
+      expect motions == 0
+      continue
+    }
+
+    expect mechanisms.size == motions and motions > 0
+    props = mechanisms.map(found => variable(found.restraint.joint, found.restraint.direction))
+    expect count_motions(model, props) == 0
+
+    // With the other restraints in place, one motion is left, and holding anything in it stops it.
+    for i, mechanism in mechanisms {
+      others = props.filter(at => at != props[i])
+      moving = List
+        .filled_by(3 * model.joints.size, at => at)
+        .filter(at => count_motions(model, others + [at]) == 0)
+      expect mechanism.movements.map(found => variable(found.joint, found.direction)) == moving
+    }
+  }
+}
