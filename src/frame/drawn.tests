@@ -1,6 +1,9 @@
 // Random models. Their joints are on a small grid, so hinges often fall in line.
 import random { Rng }
-import ./model { Direction, Hinges, Joint, Member, Model, Support }
+import ./model {
+  Axes, Direction, DistributedLoad, Hinges, Joint, JointLoad, LoadCase, Member, Model, PointLoad,
+  Settlement, Support,
+}
 
 // Each joint's and member's name is its position.
 pub fn position(name: Str) -> Size { Size(name.to_int() else panic("it's not a drawn name")) }
@@ -28,4 +31,53 @@ pub fn draw_frame(edit rng: Rng) -> Model {
   }
 
   model
+}
+
+// A case with every kind of load. A joint gets a moment only if a member there isn't hinged.
+pub fn draw_case(name: Str, frame: Model, edit rng: Rng) -> LoadCase {
+  var case = LoadCase { name }
+  for member in frame.members {
+    (a, b) = (frame.joints[position(member.start)], frame.joints[position(member.end)])
+    quarter = (b.x - a.x).hypot(b.y - a.y) / 4.0
+    case.joint_loads.push(JointLoad {
+      joint: member.start,
+      fx: amount(edit rng),
+      fy: amount(edit rng),
+      moment: if member.hinges.at_start { 0.0 } else { amount(edit rng) },
+    })
+
+    case.point_loads.push(PointLoad {
+      member: member.name,
+      at: quarter * F64(rng.between(0, 4)),
+      fx: amount(edit rng),
+      fy: amount(edit rng),
+      moment: amount(edit rng),
+      axes: Axes.all[rng.below(2)],
+    })
+
+    from = rng.between(0, 3)
+    case.distributed_loads.push(DistributedLoad {
+      member: member.name,
+      wx: amount(edit rng),
+      wy: amount(edit rng),
+      wx_end: if rng.chance(0.5) { amount(edit rng) } else { none },
+      wy_end: if rng.chance(0.5) { amount(edit rng) } else { none },
+      from: quarter * F64(from),
+      to: if rng.chance(0.7) { quarter * F64(rng.between(from + 1, 4)) } else { none },
+      axes: Axes.all[rng.below(2)],
+    })
+  }
+
+  for support in frame.supports {
+    for direction in support.holds {
+      sinking = amount(edit rng) / 100.0
+      case.settlements.push(Settlement { joint: support.joint, direction, amount: sinking })
+    }
+  }
+
+  case
+}
+
+fn amount(edit rng: Rng) -> F64 {
+  if rng.chance(0.4) { 0.0 } else { 20.0 * rng.float() - 10.0 }
 }
