@@ -1,11 +1,12 @@
 import ./samples { beam }
 
 // Whether these reactions hold up a load of 10 that's 1 along a beam of 4.
-fn holds_up(left: Force, right: Force) -> Bool {
+fn holds_up(left: Force, right: Force, settlement: F64 = 0.0) -> Bool {
   var tally = Tally(Structure(beam(4.0, [])))
-  tally.add(Force { fy: -10.0 }, 1.0, 0.0)
-  tally.add(left, 0.0, 0.0)
-  tally.add(right, 4.0, 0.0)
+  tally.add_load(Force { fy: -10.0 }, 1.0, 0.0)
+  tally.add_reaction(left, 0.0, 0.0)
+  tally.add_reaction(right, 4.0, 0.0)
+  tally.add_settlement(:y, settlement)
   tally.is_balanced()
 }
 
@@ -19,4 +20,8 @@ test "forces balance only if x, y and the moment all cancel" {
 
 test "a number that isn't finite never balances" {
   expect not holds_up(Force { fy: each(F64.nan(), F64.infinity()) }, Force { fy: 2.5 })
+}
+
+test "a large settlement doesn't excuse loads that aren't balanced" {
+  expect not holds_up(Force { fy: 7.5001 }, Force { fy: 2.5 }, settlement: 1e12)
 }

@@ -35,7 +35,7 @@ fn Loading.add_joint_load(edit self, structure: Structure, load: JointLoad, fact
   joint = structure.joint_named(load.joint)
   force = finite_force(load.fx, load.fy, load.moment) * factor
   @on_joints[joint] += force
-  @tally.add(force, structure.joints[joint].x, structure.joints[joint].y)
+  @tally.add_load(force, structure.joints[joint].x, structure.joints[joint].y)
 }
 
 fn Loading.add_point_load(edit self, structure: Structure, load: PointLoad, factor: F64) {
@@ -92,7 +92,7 @@ fn Loading.add_settlement(edit self, structure: Structure, settlement: Settlemen
 // Adds a force that acts on a member to the tally.
 fn Loading.count(edit self, structure: Structure, bar: Bar, at: F64, force: Force) {
   start = structure.joints[bar.start]
-  @tally.add(force, start.x, start.y, offset: (at * bar.cos, at * bar.sin))
+  @tally.add_load(force, start.x, start.y, offset: (at * bar.cos, at * bar.sin))
 }
 
 fn distance_on(bar: Bar, distance: F64) -> F64 {

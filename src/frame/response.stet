@@ -50,7 +50,7 @@ internal fn Response.new(structure: Structure, loading: Loading, state: State) -
 
   reactions = reactions_in(state, structure)
   tally = with_reactions(loading.tally, reactions, structure)
-  is_accurate = tally.is_balanced() and state.error <= tolerance * tally.size
+  is_accurate = tally.is_balanced() and state.error <= tolerance * tally.size()
   if not is_accurate { fail Inaccurate { name: loading.name } }
 
   displacements = displacements_in(state, structure)
@@ -65,7 +65,7 @@ fn with_reactions(take tally: Tally, reactions: [Reaction], structure: Structure
   for reaction in reactions {
     at = structure.joint_named(reaction.joint) catch _ { panic("a reaction is at a joint") }
     force = Force { fx: reaction.fx, fy: reaction.fy, moment: reaction.moment }
-    tally.add(force, structure.joints[at].x, structure.joints[at].y)
+    tally.add_reaction(force, structure.joints[at].x, structure.joints[at].y)
   }
 
   tally
