@@ -2,6 +2,9 @@
 //
 // x points right and y points up. Rotations and moments are positive counterclockwise. Any units
 // will do, if they're consistent, and angles are in radians.
+import json { Json }
+
+pub Model is Json
 
 pub data Model {
   joints: List<Joint>,

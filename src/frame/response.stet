@@ -12,7 +12,11 @@ pub type Response {
   pub readonly displacements: List<Displacement>,
   pub readonly reactions: List<Reaction>,
   pub readonly members: List<MemberForces>,
+  pub readonly noise: Noise,
 }
+
+// A result that's smaller than these may be nothing but rounding, and is best shown as zero.
+pub data Noise { force: F64, moment: F64, distance: F64, rotation: F64 }
 
 // A joint has no rotation if every member there is hinged and no support holds it.
 pub data Displacement { joint: Text, x: F64, y: F64, rotation: F64? }
@@ -58,7 +62,25 @@ internal fn Response.new(structure: Structure, loading: Loading, state: State) -
     MemberForces(structure.bars[i], state.end_forces[i], loading.on_bars[i])
   })
 
-  Response { name: loading.name, displacements, reactions, members }
+  Response {
+    name: loading.name,
+    displacements,
+    reactions,
+    members,
+    noise: noise(tally, displacements),
+  }
+}
+
+fn noise(tally: Tally, displacements: [Displacement]) -> Noise {
+  var reach = 0.0
+  for moved in displacements {
+    reach =
+      max(reach, moved.x.abs() + moved.y.abs() + (moved.rotation else 0.0).abs() * tally.lever)
+  }
+
+  force = 1e-13 * tally.size()
+  distance = 1e-13 * reach
+  Noise { force, moment: force * tally.lever, distance, rotation: distance / tally.lever }
 }
 
 fn with_reactions(take tally: Tally, reactions: [Reaction], structure: Structure) -> Tally {

@@ -80,7 +80,9 @@ pub fn MemberForces.sections(self, divisions: Int = 1) -> List<Section> {
   for i in 1..breaks.size {
     (from, to) = (breaks[i - 1], breaks[i])
     if @loads.has_point_at(from) { sections.push(@cut(from, :after)) }
-    for at in apart(@peaks(from, to) + marks, from, to) { sections.push(@cut(at, :before)) }
+    var places = @peaks(from, to)
+    places.extend(marks)
+    for at in apart(places, from, to) { sections.push(@cut(at, :before)) }
     if to < @length() or @loads.has_point_at(to) { sections.push(@cut(to, :before)) }
   }
 

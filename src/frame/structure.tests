@@ -1,4 +1,3 @@
-import ./mistakes { InvalidModel }
 import ./samples { beam, fixed, joints_at, pin, roller }
 
 // Returns what's wrong with a cantilever after a change.

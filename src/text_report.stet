@@ -1,0 +1,90 @@
+// Writes an outcome for a person to read.
+import printf
+import unicode
+import ./frame/analysis { Outcome }
+import ./frame/model { Direction }
+import ./frame/response { Response }
+import ./frame/stability { Mechanism }
+
+pub fn text_report(outcome: Outcome, divisions: Int) -> Text {
+  match outcome {
+    :unstable(mechanisms) => explanation(mechanisms)
+    :solved(results) => {
+      parts = results.cases.map(response => response_text("Case", response, divisions))
+        + results.combinations.map(response => response_text("Combination", response, divisions))
+      if parts.is_empty() {
+        "The frame is stable, and has no load cases.\n"
+      } else {
+        parts.join("\n")
+      }
+    }
+  }
+}
+
+fn explanation(mechanisms: [Mechanism]) -> Text {
+  ways = mechanisms.size.with_noun("way", "independent ways")
+  var text = "The frame is unstable, so there are no results. It can move freely in {ways}.\n"
+  for i, mechanism in mechanisms {
+    restraint = mechanism.restraint
+    text += "\nMechanism {i + 1}, which holding {printable(restraint.joint)} "
+    text += "in {restraint.direction.name} would stop:\n"
+    for movements in mechanism.movements.chunks_by(movement => movement.joint) {
+      words = movements.map(movement => motion_words(movement.direction, movement.is_positive))
+      text += "  {printable(movements[0].joint)} {words.join(", ")}\n"
+    }
+  }
+
+  text
+}
+
+table motion_words(direction: Direction, is_positive: Bool) -> Str {
+  :x        | true  => "moves right (x)"
+  :x        | false => "moves left (x)"
+  :y        | true  => "moves up (y)"
+  :y        | false => "moves down (y)"
+  :rotation | true  => "turns counterclockwise"
+  :rotation | false => "turns clockwise"
+}
+
+fn response_text(kind: Str, response: Response, divisions: Int) -> Text {
+  noise = response.noise
+  movements = response.displacements.map(moved => row([
+    moved.joint,
+    number(moved.x, noise.distance),
+    number(moved.y, noise.distance),
+    moved.rotation.map(rotation => number(rotation, noise.rotation)) else "hinged",
+  ]))
+
+  reactions = response.reactions.map(reaction => row([
+    reaction.joint,
+    number(reaction.fx, noise.force),
+    number(reaction.fy, noise.force),
+    number(reaction.moment, noise.moment),
+  ]))
+
+  forces = response.members.flat_map(member => member.sections(divisions).map(section => row([
+    member.name,
+    number(section.at, 0.0),
+    number(section.axial, noise.force),
+    number(section.shear, noise.force),
+    number(section.moment, noise.moment),
+  ])))
+
+  "== {kind} {printable(response.name)} ==\n"
+    + titled_table("Joint movements", ["joint", "x", "y", "rotation"], movements)
+    + titled_table("Reactions", ["joint", "fx", "fy", "moment"], reactions)
+    + titled_table("Member forces", ["member", "at", "axial", "shear", "moment"], forces)
+}
+
+fn row(cells: [Text]) -> List<Text> { cells }
+
+fn titled_table(title: Str, headings: [Text], rows: [List<Text>]) -> Text {
+  "\n{title}\n"
+    + unicode.format_table([row(headings)] + rows, [:left, :right, :right, :right, :right])
+}
+
+fn number(value: F64, noise: F64) -> Text {
+  if value.abs() <= noise { "0" } else { printf.format_double(value, 'g', 6) }
+}
+
+fn printable(name: Str) -> Text { printf.replace_control_chars(name) }
