@@ -1,4 +1,4 @@
-// frame [MODEL] [--divisions N]
+// frame [MODEL] [--json] [--divisions N]
 //
 // Analyzes the frame in a JSON model file with the library in frame/, and prints the results.
 import cli
@@ -9,6 +9,7 @@ import ./frame/analysis { analyze }
 import ./frame/mistakes { InvalidModel }
 import ./frame/model { Model }
 import ./frame/response { Inaccurate }
+import ./json_report { json_report }
 import ./text_report { text_report }
 
 // Each division is a line for every member, so this only stops a slip from filling the memory.
@@ -17,10 +18,13 @@ type Divisions = Int where 1 <= it <= 1000
 // Finds the movements and forces in a plane frame, or explains how it's free to move.
 data Options {
   file: cli.FileOrDash?,     // the model, in JSON. Without it, standard input is read
+  as_json: Bool,             // print JSON in place of tables
   divisions: Divisions = 1,  // also list the forces where each member is cut into N equal parts
 }
 
-Options is cli.Cli { file as "MODEL", divisions as "--divisions N" }
+Options is cli.Cli {
+  file as "MODEL", as_json as "--json", divisions as "--divisions N"
+}
 
 table Exit    | code: u8 {
   solved      | 0
@@ -64,7 +68,12 @@ fn main() -> u8 {
     }
   }
 
-  report = text_report(outcome, options.divisions)
+  report = if options.as_json {
+    json_report(outcome, options.divisions)
+  } else {
+    text_report(outcome, options.divisions)
+  }
+
   io.with_stdout(printer => printer(report)) catch e {
     return complain(:output_lost, "the output is incomplete: {e}")
   }

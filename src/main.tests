@@ -1,4 +1,5 @@
 // These tests run the real main on a simulated machine.
+import json
 import server/scenarios { CommandResult, run_command }
 
 const portal: Str = embed "../examples/portal.json"
@@ -59,6 +60,30 @@ test "an unstable frame is explained, and exits with 1" with scenarios {
     """
   with_tool(() => {
     expect run_command("sway") == CommandResult { exit_code: 1, stdout: expected }
+  })
+}
+
+test "--json gives the results" with scenarios {
+  with_tool(() => {
+    report = json.parse(run_command("--json", input: beam).stdout)
+    expect report.at("status").text() == "solved"
+    snow = report.at("cases").item(0)
+    expect (snow.at("displacements").item(0).at("rotation").float() + 0.036).abs() < 1e-15
+    expect snow.at("displacements").item(1).at("rotation").opt_float() is none
+    expect (snow.at("reactions").item(1).at("fy").float() - 6.0).abs() < 1e-13
+    peak = snow.at("members").item(0).at("sections").item(1)
+    expect (peak.at("moment").float() - 9.0).abs() < 1e-13
+  })
+}
+
+test "--json gives an unstable frame's mechanisms, and no numbers" with scenarios {
+  expected = `{"status":"unstable","mechanisms":[{"movements":[`
+    + `{"joint":"A","direction":"rotation","is_positive":true},`
+    + `{"joint":"B","direction":"y","is_positive":true}],`
+    + `"restraint":{"joint":"A","direction":"rotation"}}]}`
+  with_tool(() => {
+    expect run_command("--json", input: beam.replace(`["y"]`, `["x"]`))
+      == CommandResult { exit_code: 1, stdout: "{expected}\n" }
   })
 }
 

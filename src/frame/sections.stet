@@ -25,14 +25,15 @@ pub type MemberForces {
 internal fn MemberForces.new(bar: Bar, ends: EndForces, take loads: SpanLoads) -> MemberForces {
   claim result.hinges == bar.hinges
 
+  // Subtracting from zero, unlike negating, never gives a -0.
   EndForces { start, end } = ends
-  start_moment = if bar.hinges.at_start { 0.0 } else { -start.moment }
+  start_moment = if bar.hinges.at_start { 0.0 } else { 0.0 - start.moment }
   end_moment = if bar.hinges.at_end { 0.0 } else { end.moment }
   MemberForces {
     name: bar.name,
     hinges: bar.hinges,
-    start: Section { at: 0.0, axial: -start.fx, shear: start.fy, moment: start_moment },
-    end: Section { at: bar.length, axial: end.fx, shear: -end.fy, moment: end_moment },
+    start: Section { at: 0.0, axial: 0.0 - start.fx, shear: start.fy, moment: start_moment },
+    end: Section { at: bar.length, axial: end.fx, shear: 0.0 - end.fy, moment: end_moment },
     loads,
   }
 }
