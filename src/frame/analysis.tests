@@ -1,7 +1,9 @@
 // Whole analyses, against the formulas in engineers' handbooks.
-import ./model { Direction, DistributedLoad, JointLoad, LoadCase, PointLoad, Settlement }
+import ./model { Direction, DistributedLoad, JointLoad, LoadCase, Member, PointLoad, Settlement }
 import ./response { Inaccurate }
-import ./samples { beam, divided_beam, ea, ei, fixed, joints_at, pin, portal, roller, two_bars }
+import ./samples {
+  beam, divided_beam, ea, ei, fixed, joints_at, member, pin, portal, roller, two_bars,
+}
 import ./stability { Movement }
 
 fn on_joint(load: JointLoad) -> LoadCase { LoadCase { name: "load", joint_loads: [load] } }
@@ -147,6 +149,23 @@ test "a beam that's 1e18 times as stiff as its columns acts as a rigid one" {
   response = respond(frame, on_joint(JointLoad { joint: "B", fx: 10.0 }))
   expect_near(response.moved("C"), [5.0 * 27.0 / (12.0 * ei), 0.0, 0.0])
   expect_near(response.held("D"), [-5.0, 3.75, 7.5])
+}
+
+test "a soft part is solved in full, beside forces whose rounding is larger than its own" {
+  frame = Model {
+    joints: joints_at([(0.0, 0.0), (7.3, 2.1), (9.2, 6.7)]),
+    members: [
+      Member { ..member("AB"), ea: 2e19, ei: 7e17 },
+      member("BC"),
+      Member { ..member("CB", :both), ea: each(1e19, 4e19, 1e20, 4e20, 4e21) },
+    ],
+    supports: [fixed("A"), roller("B")],
+  }
+
+  // Nothing loads BC, so it follows B as one body.
+  response = respond(frame, settling("B", :y, 0.01))
+  [x, y, turn] = response.moved("B") else panic("B turns")
+  expect_near(response.moved("C"), [x - 4.6 * turn, y + 1.9 * turn, turn])
 }
 
 test "a cantilever in thousands of pieces bends as one piece does" {

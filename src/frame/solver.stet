@@ -32,27 +32,39 @@ internal fn Solver.new(structure: Structure, take unknowns: Unknowns) -> Solver 
 }
 
 // One step would be enough without rounding. The others solve for what it left unbalanced, for as
-// long as that helps (iterative refinement).
+// long as that helps (iterative refinement). Progress shows in the forces where the frame is stiff,
+// and in the movements where it's soft, so both are watched. An overflow counts as no progress.
 internal fn Solver.solve(self, structure: Structure, loading: Loading) -> State {
-  locked = @state_at(loading.settlements.map(amount => Wide { high: amount }), structure, loading)
-  var best = @step(locked, structure, loading)
+  settled = loading.settlements.map(amount => Wide { high: amount })
+  var state = @state_at(settled, structure, loading)
+  _ = @step(edit state, structure, loading)
+
+  var least_error = F64.infinity(), least_change = F64.infinity()
   loop {
-    next = @step(best, structure, loading)
-    is_better = next.error < best.error / 2.0  // This is false after an overflow, too.
-    if not is_better { return best }
-    best = next
+    change = @step(edit state, structure, loading)
+    if not (state.error < least_error / 2.0 or change < least_change / 2.0) { return state }
+    least_error = min(least_error, state.error)
+    least_change = min(least_change, change)
   }
 }
 
-fn Solver.step(self, state: State, structure: Structure, loading: Loading) -> State {
+// Moves the joints to take up what's unbalanced, and returns the largest of those movements.
+fn Solver.step(self, edit state: State, structure: Structure, loading: Loading) -> F64 {
   forces = @unknowns.freedoms.map(at => state.unbalanced[joint_of(at)].part(direction_of(at)))
-  var movements = state.movements
+  var movements = state.movements, largest = 0.0
   for column, change in @factor.solve(forces) {
-    edit movement = movements[@unknowns.freedoms[column]]
-    movement = movement.plus(Wide { high: change })
+    at = @unknowns.freedoms[column]
+    movements[at] = movements[at].plus(Wide { high: change })
+    largest = max(largest, change.abs() * lever_at(at, loading))
   }
 
-  @state_at(movements, structure, loading)
+  state = @state_at(movements, structure, loading)
+  largest
+}
+
+// Turns a rotation into a distance, and a moment into a force, so that they can be compared.
+fn lever_at(at: Size, loading: Loading) -> F64 {
+  if direction_of(at) is :rotation { loading.tally.lever } else { 1.0 }
 }
 
 fn Solver.state_at(
@@ -75,8 +87,8 @@ fn Solver.state_at(
 
   var error = 0.0
   for at in @unknowns.freedoms {
-    lever = if direction_of(at) is :rotation { loading.tally.lever } else { 1.0 }
-    error = max(error, unbalanced[joint_of(at)].part(direction_of(at)).abs() / lever)
+    error =
+      max(error, unbalanced[joint_of(at)].part(direction_of(at)).abs() / lever_at(at, loading))
   }
 
   State { movements, end_forces, unbalanced, error }
