@@ -22,6 +22,10 @@ pub fn Results.get(self, name: Str) -> read Response? {
 
 // Fails with a `mistakes.InvalidModel`, or with a `response.Inaccurate`.
 pub fn analyze(model: Model) -> Outcome {
+  // Numbers are given only if no mechanism was found, and a frame that's refused is told why.
+  claim if succeeds and result is :solved(_) { find_mechanisms returned [] }
+  claim if succeeds and result is :unstable(found) { not found.is_empty() }
+
   structure = Structure(model)
   var names = Map<Text, Size>()
   cases = model.cases.map(case => checking("case", case.name, () => {

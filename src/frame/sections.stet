@@ -75,6 +75,10 @@ fn MemberForces.cut(self, at: F64, side: Side) -> Section {
 pub fn MemberForces.sections(self, divisions: Int = 1) -> List<Section> {
   require divisions >= 1
 
+  claim result.size >= 2
+  claim not @hinges.at_start or result[0].moment == 0.0
+  claim not @hinges.at_end or result[result.size - 1].moment == 0.0
+
   marks = List.filled_by(divisions - 1, i => @length() * F64(i + 1) / F64(divisions))
   breaks = @loads.breaks(@length())
   var sections: List<Section> = [@start]
