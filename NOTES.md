@@ -14,3 +14,18 @@
 5. Movements and forces are those of the linear stiffness method, and a settled support moves by just the amount that I stated.
 6. A combination's results are its cases' results, scaled and added.
 7. A mistake in my model is pointed out. No load is ever silently dropped.
+
+## Other rules
+
+- A motion counts as free if it deforms the members by less than a billionth of its own size. So hinges that are in line to nine digits fold, and a member that's a billionth as long as its neighbors, or a beam cut into more than about 50,000 pieces, is called unstable. Hinges that are in line to fewer digits make a sound but very soft frame, whose huge movements are reported.
+- A direction is named in a mechanism if it moves by more than a ten-millionth of the largest movement.
+- With several mechanisms, each is the motion that's left when the others' suggested supports are in place. Other choices of support would do as well.
+- A joint that no member reaches is free to move, unless a support holds it in x and y.
+- If one case or combination can't be balanced accurately, the whole analysis fails, and names it. That begins when members' stiffnesses, counting their lengths, are about 20 powers of ten apart.
+- With settlements and no loads, the balance is measured against the reactions plus the force that would move the softest member that far, if it were as long as the frame.
+- Members are joined only at their ends, even where they cross. Two joints may share a position, but a member's two ends may not.
+- A joint has at most one support. Loads and settlements that name the same place add up.
+- Names can't be blank or repeated, and a case and a combination can't share one. An unknown field in a model file is an error.
+- A distance within a billionth of a member's length from its end counts as that end.
+- A point load on a member's very end acts on the member, inside any hinge there.
+- The tables have six digits, and show 0 for a value under 1e-13 of its case's total force or largest movement. The library and the JSON round nothing.
