@@ -96,6 +96,7 @@ test "bad input exits with 2" with scenarios {
     expect run_command("x") == refusal(2, `"x": no such file or folder`)
     expect run_command("", input: beam.replace(`"member": "AB"`, `"member": "BA"`))
       == refusal(2, `case "snow": there's no member named "BA"`)
+    expect run_command("", input: "[,]").stderr.starts_with("frame: the model: ")
     expect run_command("portal --divisions 0").exit_code == 2
     expect run_command("", input: beam.replace("wy", "wz")) == refusal(
       2,

@@ -49,6 +49,13 @@ test "a load on a support goes straight into it" {
   expect response.held("A") == [-1.0, -2.0, -3.0]
 }
 
+test "a frame may be one supported joint, or nothing at all" {
+  lone = Model { joints: joints_at([(2.0, 3.0)]), members: [], supports: [pin("A")] }
+  expect respond(lone, on_joint(JointLoad { joint: "A", fx: 1.0 })).held("A") == [-1.0, 0.0, 0.0]
+  expect respond(lone, settling("A", :y, -0.5)).moved("A") == [0.0, -0.5]
+  expect respond(Model { joints: [], members: [] }, LoadCase { name: "none" }).reactions.is_empty()
+}
+
 test "a uniform load on a beam, with each kind of end" {
   load = along(DistributedLoad { member: "AB", wy: -2.0 })
   ends = [fixed("A"), fixed("B")]
@@ -124,6 +131,8 @@ test "a truss is solved, though its joints have no rotation" {
   response = respond(frame, on_joint(JointLoad { joint: "B", fy: -12.0 }))
   expect_near(response.moved("B"), [0.0, -10.0 * 5.0 / ea / 0.6])
   expect_near(response.held("A"), [8.0, 6.0, 0.0])
+  strut = response.member("BC") else panic("it's missing")
+  expect_near([strut.start.axial, strut.end.axial], [-10.0, -10.0])
 }
 
 test "an unstable frame gets no numbers, even if its loads wouldn't move it" {
