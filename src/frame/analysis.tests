@@ -4,7 +4,7 @@ import ./response { Inaccurate }
 import ./samples {
   beam, divided_beam, ea, ei, fixed, joints_at, member, pin, portal, roller, two_bars,
 }
-import ./stability { Movement }
+import ./stability { Movement, Restraint }
 
 fn on_joint(load: JointLoad) -> LoadCase { LoadCase { name: "load", joint_loads: [load] } }
 fn at_point(load: PointLoad) -> LoadCase { LoadCase { name: "load", point_loads: [load] } }
@@ -149,6 +149,49 @@ test "a moment spins a joint where every member is hinged, unless a support hold
   frame.supports[0] = fixed("A")
   expect respond(frame, twist).held("A") == [0.0, 0.0, -2.0]
   expect respond(frame, twist).moved("A") == [0.0, 0.0, 0.0]
+}
+
+// A triangle of hinged bars, with its apex at B.
+fn truss() -> Model {
+  var frame = two_bars((0.0, 0.0), (4.0, 3.0), (8.0, 0.0))
+  frame.members.push(member("AC", :both))
+  Model { ..frame, supports: [pin("A"), roller("C")] }
+}
+
+fn spin_of(joint: Str) -> Mechanism {
+  Mechanism {
+    movements: [Movement { joint, direction: :rotation, is_positive: true }],
+    restraint: Restraint { joint, direction: :rotation },
+  }
+}
+
+test "a moment of any size spins a hinged joint, though only one of several cases has it" {
+  var cases = ["dead", "live", "snow"].map(name => {
+    LoadCase { name, joint_loads: [JointLoad { joint: "B", fy: -12.0 }] }
+  })
+
+  expect analyze(Model { ..truss(), cases }) is :solved(_)
+  cases[each(0..3)].joint_loads.push(JointLoad { joint: "B", moment: each(2.0, -2.0, 1e-30) })
+  expect analyze(Model { ..truss(), cases }) is :unstable(found) and found == [spin_of("B")]
+}
+
+test "opposite moments on two hinged joints spin both, though they balance each other" {
+  joint_loads = [JointLoad { joint: "C", moment: 2.0 }, JointLoad { joint: "A", moment: -2.0 }]
+  outcome = analyze(Model { ..truss(), cases: [LoadCase { name: "twist", joint_loads }] })
+  expect outcome is :unstable(found) and found == [spin_of("A"), spin_of("C")]
+}
+
+test "a spinning joint is named along with the frame's other mechanisms" {
+  cases = [on_joint(JointLoad { joint: "B", moment: 2.0 })]
+  outcome = analyze(Model { ..truss(), supports: [roller("A"), roller("C")], cases })
+  :unstable([slide, spin]) = outcome else panic("not two mechanisms")
+  expect slide.movements.map(movement => movement.direction) == [:x, :x, :x]
+  expect spin == spin_of("B")
+}
+
+test "moments that cancel on one hinged joint don't spin it" {
+  joint_loads = [JointLoad { joint: "B", moment: 2.0 }, JointLoad { joint: "B", moment: -2.0 }]
+  expect respond(truss(), LoadCase { name: "load", joint_loads }).moved("B") == [0.0, 0.0]
 }
 
 test "a beam that's 1e18 times as stiff as its columns acts as a rigid one" {
