@@ -59,6 +59,38 @@ test "a very shallow arch is still sound" {
   expect motions(two_bars((0.0, 0.0), (1.0, 1e-7), (2.0, 0.0))).is_empty()
 }
 
+test "hinges fold if they're in line to nine digits, and not if they're in line to fewer" {
+  unit = each(1e-6, 1.0, 1e6)
+  expect motions(two_bars((0.0, 0.0), (unit, 3e-10 * unit), (2.0 * unit, 0.0))) == ["B+y"]
+  expect motions(two_bars((0.0, 0.0), (unit, 2e-9 * unit), (2.0 * unit, 0.0))).is_empty()
+}
+
+// A beam on one pin, whose tip moves `slope` times as far in x as it does in y.
+fn swinging_beam(length: F64, slope: F64) -> Model {
+  Model { ..beam(length, [pin("A")]), joints: joints_at([(0.0, 0.0), (length, slope * length)]) }
+}
+
+test "a small movement is named, down to a ten-millionth of the largest" {
+  length = each(1e-6, 10.0, 1e6)
+  expect motions(swinging_beam(length, each(5e-4, 2e-7))) == ["A+rotation B-x B+y B+rotation"]
+  expect motions(swinging_beam(length, 5e-8)) == ["A+rotation B+y B+rotation"]
+}
+
+test "a joint's turning counts for as far as it swings its longest member" {
+  var model = beam(10.0, [pin("A")])
+  model.joints = joints_at([(0.0, 0.0), (10.0, 0.0), (10.0, 1e-7)])
+  model.members = [member(each("AB", "BA"))]
+  model.members.insert(each(0, 1), member(each("BC", "CB")))
+  expect motions(model) == ["A+rotation B+y B+rotation C+y"]
+}
+
+test "a sound part that's very soft isn't named with the mechanism that hangs from it" {
+  var model = two_bars((0.0, 0.0), (1.0, 1e-7), (2.0, 0.0))
+  model.joints = joints_at([(0.0, 0.0), (1.0, 1e-7), (2.0, 0.0), (4.0, 1.0)])
+  model.members.push(member("BD", :both))
+  expect motions(model) == ["D+x D-y"]
+}
+
 test "separate mechanisms are told apart, and the sound part isn't named" {
   var model = portal([fixed("A"), fixed("D")])
   model.joints = joints_at([(0.0, 0.0), (0.0, 3.0), (4.0, 3.0), (4.0, 0.0), (6.0, 3.0), (9.0, 9.0)])
