@@ -105,6 +105,16 @@ test "bad input exits with 2" with scenarios {
   })
 }
 
+test "a field or a factor that's given twice is refused, since one would be dropped"
+    with scenarios {
+  with_tool(() => {
+    expect run_command("", input: portal.replace(`"fx": 8`, `"fx": 8, "fx": 1`))
+      == refusal(2, "cases[1].joint_loads[0].fx: appears twice")
+    expect run_command("", input: portal.replace(`"snow": 1.5`, `"snow": 1.5, "snow": 1`))
+      == refusal(2, "combinations[0].factors.snow: appears twice")
+  })
+}
+
 test "an answer that floats can't hold exits with 3" with scenarios {
   with_tool(() => {
     result = run_command("", input: beam.replace("-2", "-1e308"))

@@ -1,4 +1,5 @@
 // Whole analyses, against the formulas in engineers' handbooks.
+import ./mistakes { InvalidModel }
 import ./model { Direction, DistributedLoad, JointLoad, LoadCase, Member, PointLoad, Settlement }
 import ./response { Inaccurate }
 import ./samples {
@@ -254,12 +255,40 @@ test "a mistake in a case is named" {
 test "a load that isn't on its member is refused" {
   expect complaint([at_point(PointLoad { member: "Z", at: 1.0 })])
     == `case "load": there's no member named "Z"`
-  at = each(-0.5, 4.001, F64.nan())
+  at = each(-0.5, -1e-8, 4.00000001, 4.001, F64.infinity(), F64.nan())
   off = "case \"load\": {at} isn't on \"AB\", which is 4 long"
   expect complaint([at_point(PointLoad { member: "AB", at })]) == off
+  expect complaint([along(DistributedLoad { member: "AB", from: at })]) == off
   expect complaint([along(DistributedLoad { member: "AB", to: at })]) == off
-  expect complaint([along(DistributedLoad { member: "AB", from: 3.0, to: 1.0 })])
+}
+
+test "a distributed load that runs backward, or has no width, is refused" {
+  (from, to) = each((3.0, 1.0), (3.0, 3.0), (4.0 - 1e-10, 4.0))
+  expect complaint([along(DistributedLoad { member: "AB", from, to })])
     == `case "load": a load on "AB" must end after it begins`
+}
+
+test "each number in a load has to be finite" {
+  bad = each(F64.nan(), F64.infinity(), -F64.infinity())
+  for (field, case) in [
+    ("fx", on_joint(JointLoad { joint: "B", fx: bad })),
+    ("fy", on_joint(JointLoad { joint: "B", fy: bad })),
+    ("moment", on_joint(JointLoad { joint: "B", moment: bad })),
+    ("fx", at_point(PointLoad { member: "AB", at: 1.0, fx: bad })),
+    ("fy", at_point(PointLoad { member: "AB", at: 1.0, fy: bad })),
+    ("moment", at_point(PointLoad { member: "AB", at: 1.0, moment: bad })),
+    ("wx", along(DistributedLoad { member: "AB", wx: bad })),
+    ("wy", along(DistributedLoad { member: "AB", wy: bad })),
+    ("wx_end", along(DistributedLoad { member: "AB", wx_end: bad })),
+    ("wy_end", along(DistributedLoad { member: "AB", wy_end: bad })),
+  ] {
+    expect complaint([case]) == "case \"load\": {field} must be a finite number"
+  }
+}
+
+test "a mistake in a load is pointed out, even in an unstable frame" {
+  cases = [on_joint(JointLoad { joint: "Z" })]
+  expect analyze(Model { ..beam(4.0, []), cases }) fails InvalidModel { .. }
 }
 
 test "only a direction that a support holds can settle" {

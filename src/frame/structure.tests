@@ -28,6 +28,9 @@ test "a mistake in a member is named" {
   expect complaint(m => m.members[0].end = "Z") == `member "AB": there's no joint named "Z"`
   expect complaint(m => m.joints[1].x = 0.0) == `member "AB": its two ends are at the same point`
   expect complaint(m => m.members[0].ea = -1.0) == `member "AB": ea must be above zero`
+  expect complaint(m => m.members[0].ea = 0.0) == `member "AB": ea must be above zero`
+  expect complaint(m => m.members[0] = Member { ..m.members[0], ei: -1.0, hinges: :both })
+    == `member "AB": ei must be above zero`
   expect complaint(m => m.members[0].ei = F64.nan()) == `member "AB": ei must be a finite number`
   expect complaint(m => m.members.push(m.members[0])) == `member "AB": its name is used twice`
   expect complaint(m => m.joints = joints_at([(-1e308, 0.0), (1e308, 0.0)]))
