@@ -1,4 +1,5 @@
-import ./samples { beam }
+import ./model { Member, Model }
+import ./samples { beam, joints_at, member }
 
 // Whether these reactions hold up a load of 10 that's 1 along a beam of 4.
 fn holds_up(left: Force, right: Force, settlement: F64 = 0.0) -> Bool {
@@ -24,4 +25,46 @@ test "a number that isn't finite never balances" {
 
 test "a large settlement doesn't excuse loads that aren't balanced" {
   expect not holds_up(Force { fy: 7.5001 }, Force { fy: 2.5 }, settlement: 1e12)
+}
+
+// A tally for a frame whose diagonal is 5 units, and which is far from the origin.
+fn far_tally(unit: F64) -> Tally {
+  joints = joints_at([(1e6 * unit, 0.0), ((1e6 + 4.0) * unit, 3.0 * unit)])
+  Tally(Structure(Model { joints, members: [] }))
+}
+
+test "a billionth of the forces may be left over, in any units and anywhere" {
+  unit = each(1.0 / 1024.0, 1.0, 1024.0)
+  load = each(Force { fx: 10.0 }, Force { fy: -10.0 }, Force { moment: 50.0 * unit })
+  one = each(Force { fx: 1.0 }, Force { fy: 1.0 }, Force { moment: 5.0 * unit })
+  (share, is_allowed) = each((9e-10, true), (-9e-10, true), (1.1e-9, false), (-1.1e-9, false))
+
+  // The load and the reaction each have a size of 10.
+  var tally = far_tally(unit)
+  tally.add_load(load, 1e6 * unit, 0.0)
+  tally.add_reaction(one * (20.0 * share) - load, 1e6 * unit, 0.0)
+  expect tally.is_balanced() == is_allowed
+}
+
+test "forces whose moments would overflow never balance" {
+  var tally = far_tally(1e10)
+  tally.add_load(Force { fy: -1e300 }, 1e16, 0.0)
+  tally.add_reaction(Force { fy: 1e300 }, 1e16, 0.0)
+  expect not tally.is_balanced()
+}
+
+test "with only settlements, the softest member sets the force that they stand for" {
+  stiff = Member { ..member("AB"), ea: 4e9, ei: 64e9 }
+  soft = each(
+    Member { ..member("BA"), ea: 12.0, ei: 64e9 },
+    Member { ..member("BA"), ea: 4e9, ei: 192.0 },
+    Member { ..member("BA", :both), ea: 12.0, ei: 0.0 },
+  )
+
+  // It takes 3 to move the soft member by 1, and turning by 0.5 swings the frame's far end by 2.
+  var tally = Tally(Structure(Model { ..beam(4.0, []), members: [stiff, soft] }))
+  tally.add_settlement(:y, -1.0)
+  expect tally.size() == 3.0
+  tally.add_settlement(:rotation, 0.5)
+  expect tally.size() == 9.0
 }
