@@ -127,6 +127,26 @@ test "a combination scales and adds its cases, settlements included" {
   expect storm.moved("B")[1] == -0.25
 }
 
+test "settlements of one support add up, and each combination has its own, in order" {
+  twice = [0.25, -1.0].map(amount => Settlement { joint: "B", direction: :y, amount })
+  cases = [
+    LoadCase { name: "twice", settlements: twice },
+    LoadCase { ..settling("B", :y, 2.0), name: "heave" },
+  ]
+
+  combinations = [
+    Combination { name: "both", factors: Map.of_pairs([("heave", 0.5), ("twice", 2.0)]) },
+    Combination { name: "one", factors: Map.of_pairs([("twice", -1.0)]) },
+    Combination { name: "neither", factors: Map() },
+  ]
+
+  model = Model { ..beam(5.0, [fixed("A"), roller("B")]), cases, combinations }
+  :solved(results) = analyze(model) else panic("it's unstable")
+  responses = results.cases + results.combinations
+  expect responses.map(response => response.name) == ["twice", "heave", "both", "one", "neither"]
+  expect responses.map(response => response.moved("B")[1]) == [-0.75, 2.0, -0.5, 0.75, 0.0]
+}
+
 test "a truss is solved, though its joints have no rotation" {
   frame = two_bars((0.0, 0.0), (4.0, 3.0), (8.0, 0.0))
   response = respond(frame, on_joint(JointLoad { joint: "B", fy: -12.0 }))
