@@ -1,6 +1,8 @@
 // These tests run the real main on a simulated machine.
 import json
 import server/scenarios { CommandResult, run_command }
+import ./frame/response { Displacement, Reaction }
+import ./frame/sections { Section }
 
 const portal: Str = embed "../examples/portal.json"
 const sway: Str = embed "../examples/sway.json"
@@ -73,6 +75,36 @@ test "--json gives the results" with scenarios {
     expect (snow.at("reactions").item(1).at("fy").float() - 6.0).abs() < 1e-13
     peak = snow.at("members").item(0).at("sections").item(1)
     expect (peak.at("moment").float() - 9.0).abs() < 1e-13
+  })
+}
+
+// What --json prints for a stable frame, as another program would declare it.
+data Printed { status: Text, cases: List<PrintedResponse>, combinations: List<PrintedResponse> }
+data PrintedMember { name: Text, sections: List<Section> }
+
+data PrintedResponse {
+  name: Text,
+  displacements: List<Displacement>,
+  reactions: List<Reaction>,
+  members: List<PrintedMember>,
+}
+
+Printed is json.Json
+
+test "--json gives every digit of each case and combination, with its divisions" with scenarios {
+  :solved(results) = analyze(json.decode<Model>(portal)) else panic("it's unstable")
+  wanted = results.cases + results.combinations
+  with_tool(() => {
+    printed = json.decode_strict<Printed>(run_command("portal --json --divisions 7").stdout)
+    expect (printed.cases.size, printed.combinations.size) == (3, 1)
+    for i, found in printed.cases + printed.combinations {
+      expect found.name == wanted[i].name
+      expect found.displacements == wanted[i].displacements
+      expect found.reactions == wanted[i].reactions
+      expect found.members == wanted[i].members.map(member => {
+        PrintedMember { name: member.name, sections: member.sections(7) }
+      })
+    }
   })
 }
 
