@@ -29,3 +29,26 @@ expect_text out 'B moves left (x)'
 
 expect_exit 2 "$PROGRAM" missing
 expect_text err 'no such file or folder'
+
+# Output is lost if it goes to a descriptor that's closed, or to a full disk.
+to_closed() { "$@" >&-; }
+to_full_disk() { "$@" > /dev/full; }
+
+for model in portal sway; do
+  for format in "" --json; do
+    expect_exit 4 to_closed "$PROGRAM" "$examples/$model.json" $format
+    expect_text err 'the output is incomplete'
+    if [ -c /dev/full ]; then
+      expect_exit 4 to_full_disk "$PROGRAM" "$examples/$model.json" $format
+      expect_text err 'the output is incomplete'
+    fi
+  done
+done
+
+# A reader that stops early ends it as it would any other tool. The report is larger than a pipe.
+to_early_reader() {
+  { "$@" && echo 0 > status || echo $? > status; } | true
+  return "$(cat status)"
+}
+
+expect_exit 141 to_early_reader "$PROGRAM" "$examples/portal.json" --json --divisions 1000
