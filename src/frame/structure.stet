@@ -1,6 +1,7 @@
 // The frame without its loads, once it has been checked and its names have been looked up.
 import ./mistakes { Mistake, add_name, checking, finite, positive }
 import ./model { Direction, Hinges, Joint, Member, Model, Support }
+import ./stated { is_held_by }
 
 internal type Structure {
   pub readonly joints: List<Joint> = [],
@@ -9,6 +10,13 @@ internal type Structure {
   joint_positions: Map<Text, Size> = Map(),
   bar_positions: Map<Text, Size> = Map(),
 }
+  claim @is_held.size == 3 * @joints.size
+  claim every bar in @bars { bar.start < @joints.size and bar.end < @joints.size }
+
+  // Each joint's name leads to that joint, and no other name does.
+  claim @joint_positions.size == @joints.size
+  claim every at, joint in @joints { @joint_positions.get(joint.name) == at }
+  claim every name, at in @joint_positions { at < @joints.size and @joints[at].name == name }
 
 // A member that has been checked. `cos` and `sin` give its direction, from its start to its end.
 internal data Bar {
@@ -28,17 +36,49 @@ internal fn freedom(joint: Size, direction: Direction) -> Size { 3 * joint + Int
 internal fn joint_of(at: Size) -> Size { at / 3 }
 internal fn direction_of(at: Size) -> Direction { Direction.all[at % 3] }
 
+// Whether these are the structure's members, in order, with the same joints and hinges.
+internal spec fn Structure.has_members(self, members: [Member]) -> Bool {
+  @bars.size == members.size and every i, member in members {
+    @bars[i].name == member.name
+      and @bars[i].hinges == member.hinges
+      and @joints[@bars[i].start].name == member.start
+      and @joints[@bars[i].end].name == member.end
+  }
+}
+
+// Whether the structure is held just where these supports say.
+internal spec fn Structure.has_supports(self, supports: [Support]) -> Bool {
+  every at, joint in @joints {
+    every direction: Direction {
+      @is_held[freedom(at, direction)] == is_held_by(supports, joint.name, direction)
+    }
+  }
+}
+
 internal fn Structure.new(model: Model) -> Structure {
+  claim if succeeds { identical(result.joints, model.joints) }
+  claim if succeeds { result.has_members(model.members) }
+  claim if succeeds { result.has_supports(model.supports) }
+
   var structure = Structure {}
-  for joint in model.joints {
+  for i, joint in model.joints {
+    invariant identical(structure.joints[..], model.joints[..i]) and structure.bars.size == 0
+    invariant not structure.is_held.has(true)
+
     checking("joint", joint.name, () => structure.add_joint(joint))
   }
 
-  for member in model.members {
+  for i, member in model.members {
+    invariant identical(structure.joints, model.joints) and not structure.is_held.has(true)
+    invariant structure.has_members(model.members[..i])
+
     checking("member", member.name, () => structure.add_member(member))
   }
 
-  for support in model.supports {
+  for i, support in model.supports {
+    invariant identical(structure.joints, model.joints) and structure.has_members(model.members)
+    invariant structure.has_supports(model.supports[..i])
+
     checking("the support at", support.joint, () => structure.add_support(support))
   }
 
@@ -46,6 +86,11 @@ internal fn Structure.new(model: Model) -> Structure {
 }
 
 internal fn Structure.joint_named(self, name: Str) -> Size {
+  claim if succeeds { result < @joints.size and @joints[result].name == name }
+  claim every at, joint in @joints {
+    if joint.name == name { succeeds and result == at }
+  }
+
   @joint_positions.get(name) else fail Mistake.unknown_joint(name)
 }
 
@@ -90,8 +135,9 @@ internal fn Structure.has_rotations(self) -> List<Bool> {
 }
 
 fn Structure.add_joint(edit self, joint: Joint) {
+  checked = Joint { name: joint.name, x: finite(joint.x, "x"), y: finite(joint.y, "y") }
   add_name(edit @joint_positions, joint.name)
-  @joints.push(Joint { name: joint.name, x: finite(joint.x, "x"), y: finite(joint.y, "y") })
+  @joints.push(checked)
   @is_held.grow_by(3, false)
 }
 
@@ -119,6 +165,16 @@ fn Structure.add_member(edit self, member: Member) {
 }
 
 fn Structure.add_support(edit self, support: Support) {
+  claim identical(@joints, old @joints) and identical(@bars, old @bars)
+  claim if succeeds {
+    every at, joint in @joints {
+      every direction: Direction {
+        is_new = joint.name == support.joint and support.holds.has(direction)
+        @is_held[freedom(at, direction)] == (is_new or (old @is_held)[freedom(at, direction)])
+      }
+    }
+  }
+
   joint = @joint_named(support.joint)
   if @is_supported(joint) { fail Mistake.second_support }
   if support.holds.is_empty() { fail Mistake.holds_nothing }
