@@ -1,10 +1,11 @@
 // The library's entry: `analyze` takes a model and returns what the frame does.
 import ./loading { Loading }
 import ./mistakes { Mistake, add_name, checking, finite }
-import ./model { Combination, LoadCase, Model }
+import ./model { Combination, Direction, LoadCase, Member, Model, Support }
 import ./response { Response }
 import ./solver { Solver }
 import ./stability { Mechanism, find_mechanisms, spinning_joints }
+import ./stated { is_held_by }
 import ./structure { Structure }
 import ./unknowns { Unknowns }
 
@@ -20,11 +21,49 @@ pub fn Results.get(self, name: Str) -> read Response? {
     else @combinations.first_where(response => response.name == name)
 }
 
+// Whether each joint that's held has a reaction.
+spec fn lists_reactions(response: Response, model: Model) -> Bool {
+  every joint in model.joints {
+    every direction: Direction {
+      not is_held_by(model.supports, joint.name, direction)
+        or any reaction in response.reactions { reaction.joint == joint.name }
+    }
+  }
+}
+
+// Whether every reaction is zero in each direction that no support holds.
+spec fn reacts_only_where_held(response: Response, supports: [Support]) -> Bool {
+  every reaction in response.reactions {
+    every direction: Direction {
+      is_held_by(supports, reaction.joint, direction) or reaction.part(direction) == 0.0
+    }
+  }
+}
+
+// Whether each member's forces are listed, with no moment at an end that the model says is hinged.
+spec fn has_free_hinges(response: Response, members: [Member]) -> Bool {
+  response.members.size == members.size and every i, member in members {
+    forces = response.members[i]
+    forces.name == member.name
+      and forces.hinges == member.hinges
+      and (member.hinges is :neither | :end or forces.start.moment == 0.0)
+      and (member.hinges is :neither | :start or forces.end.moment == 0.0)
+  }
+}
+
 // Fails with a `mistakes.InvalidModel`, or with a `response.Inaccurate`.
 pub fn analyze(model: Model) -> Outcome {
   // Numbers are given only if no mechanism was found, and a frame that's refused is told why.
   claim if succeeds and result is :solved(_) { find_mechanisms returned [] }
   claim if succeeds and result is :unstable(found) { not found.is_empty() }
+
+  claim if succeeds and result is :solved(results) {
+    every response in results.cases + results.combinations {
+      lists_reactions(response, model)
+        and reacts_only_where_held(response, model.supports)
+        and has_free_hinges(response, model.members)
+    }
+  }
 
   structure = Structure(model)
   var names = Map<Text, Size>()

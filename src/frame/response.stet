@@ -2,6 +2,7 @@
 import ./balance { Tally, tolerance }
 import ./force { Force }
 import ./loading { Loading }
+import ./model { Direction }
 import ./sections { MemberForces }
 import ./solver { State }
 import ./structure { Structure, freedom }
@@ -23,6 +24,14 @@ pub data Displacement { joint: Text, x: F64, y: F64, rotation: F64? }
 
 // What a support exerts on the frame. It's zero in a direction that the support doesn't hold.
 pub data Reaction { joint: Text, fx: F64, fy: F64, moment: F64 }
+
+internal spec fn Reaction.part(self, direction: Direction) -> F64 {
+  match direction {
+    :x => @fx
+    :y => @fy
+    :rotation => @moment
+  }
+}
 
 // The frame is stable, but floats can't hold its answer for this case or combination.
 pub data Inaccurate { name: Text }
@@ -50,6 +59,14 @@ pub fn Response.member(self, name: Str) -> read MemberForces? {
 internal fn Response.new(structure: Structure, loading: Loading, state: State) -> Response {
   claim if succeeds {
     with_reactions(loading.tally, result.reactions, structure).is_balanced()
+  }
+
+  claim if succeeds { result.name == loading.name }
+  claim if succeeds { identical(result.reactions, reactions_in(state, structure)) }
+  claim if succeeds {
+    result.members.size == structure.bars.size and every i, bar in structure.bars {
+      result.members[i].name == bar.name and result.members[i].hinges == bar.hinges
+    }
   }
 
   reactions = reactions_in(state, structure)
@@ -93,7 +110,24 @@ fn with_reactions(take tally: Tally, reactions: [Reaction], structure: Structure
   tally
 }
 
+// Whether a reaction is at one of the joints, and is zero in each direction that isn't held there.
+spec fn Reaction.is_where_held(self, structure: Structure) -> Bool {
+  any at, joint in structure.joints {
+    joint.name == @joint and every direction: Direction {
+      structure.is_held[freedom(at, direction)] or @part(direction) == 0.0
+    }
+  }
+}
+
 fn reactions_in(state: State, structure: Structure) -> List<Reaction> {
+  claim every reaction in result { reaction.is_where_held(structure) }
+  claim every at, joint in structure.joints {
+    every direction: Direction {
+      not structure.is_held[freedom(at, direction)]
+        or any reaction in result { reaction.joint == joint.name }
+    }
+  }
+
   var reactions = List<Reaction>()
   for at, joint in structure.joints {
     if not structure.is_supported(at) { continue }
