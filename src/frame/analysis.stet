@@ -1,11 +1,17 @@
 // The library's entry: `analyze` takes a model and returns what the frame does.
+part proofs/analysis
+
 import ./loading { Loading }
 import ./mistakes { Mistake, add_name, checking, finite }
-import ./model { Combination, Direction, LoadCase, Member, Model, Support }
+import ./model { Combination, Direction, LoadCase, Model }
+import ./promises {
+  has_free_hinges, lists_reactions, reacts_only_where_held, settle_as_cases, settle_as_combinations,
+  supports_move_by,
+}
 import ./response { Response }
 import ./solver { Solver }
 import ./stability { Mechanism, find_mechanisms, spinning_joints }
-import ./stated { is_held_by }
+import ./stated { settled_by_factors, settled_in_case, settled_in_combination }
 import ./structure { Structure }
 import ./unknowns { Unknowns }
 
@@ -21,36 +27,6 @@ pub fn Results.get(self, name: Str) -> read Response? {
     else @combinations.first_where(response => response.name == name)
 }
 
-// Whether each joint that's held has a reaction.
-spec fn lists_reactions(response: Response, model: Model) -> Bool {
-  every joint in model.joints {
-    every direction: Direction {
-      not is_held_by(model.supports, joint.name, direction)
-        or any reaction in response.reactions { reaction.joint == joint.name }
-    }
-  }
-}
-
-// Whether every reaction is zero in each direction that no support holds.
-spec fn reacts_only_where_held(response: Response, supports: [Support]) -> Bool {
-  every reaction in response.reactions {
-    every direction: Direction {
-      is_held_by(supports, reaction.joint, direction) or reaction.part(direction) == 0.0
-    }
-  }
-}
-
-// Whether each member's forces are listed, with no moment at an end that the model says is hinged.
-spec fn has_free_hinges(response: Response, members: [Member]) -> Bool {
-  response.members.size == members.size and every i, member in members {
-    forces = response.members[i]
-    forces.name == member.name
-      and forces.hinges == member.hinges
-      and (member.hinges is :neither | :end or forces.start.moment == 0.0)
-      and (member.hinges is :neither | :start or forces.end.moment == 0.0)
-  }
-}
-
 // Fails with a `mistakes.InvalidModel`, or with a `response.Inaccurate`.
 pub fn analyze(model: Model) -> Outcome {
   // Numbers are given only if no mechanism was found, and a frame that's refused is told why.
@@ -63,6 +39,11 @@ pub fn analyze(model: Model) -> Outcome {
         and reacts_only_where_held(response, model.supports)
         and has_free_hinges(response, model.members)
     }
+  }
+
+  // A support moves by just what its settlements add up to, and so by nothing if it has none.
+  claim if succeeds and result is :solved(results) {
+    settle_as_cases(results.cases, model) and settle_as_combinations(results.combinations, model)
   }
 
   structure = Structure(model)
@@ -84,13 +65,19 @@ pub fn analyze(model: Model) -> Outcome {
   if not mechanisms.is_empty() { return :unstable(mechanisms) }
 
   solver = Solver(structure, unknowns)
-  :solved(Results {
+  results = Results {
     cases: responses(solver, structure, cases),
     combinations: responses(solver, structure, combinations),
-  })
+  }
+
+  proof cases_settle(results.cases, cases, structure, model)
+  proof combinations_settle(results.combinations, combinations, structure, model)
+  :solved(results)
 }
 
 fn case_loading(case: LoadCase, structure: Structure) -> Loading {
+  claim if succeeds { is_case(result, case, structure) }
+
   var loading = Loading(case.name, structure)
   loading.add_case(structure, case, 1.0)
   loading
@@ -99,8 +86,21 @@ fn case_loading(case: LoadCase, structure: Structure) -> Loading {
 // A combination is solved from its own loads, and not by adding its cases' results. That way it
 // gets its own check of balance, and its own peaks within members.
 fn combined_loading(combination: Combination, cases: [LoadCase], structure: Structure) -> Loading {
+  claim if succeeds { is_combination(result, combination, cases, structure) }
+
   var loading = Loading(combination.name, structure)
+  spec factors = combination.factors.entry_list()
   for name, factor in combination.factors {
+    invariant loading.settles_by(
+      structure,
+      (joint, direction) => settled_by_factors(
+        factors[..factors.size - _rest.size()],
+        cases,
+        joint,
+        direction,
+      ),
+    )
+
     case = cases.first_where(case => case.name == name) else fail Mistake.unknown_case(name)
     loading.add_case(structure, case, finite(factor, "a factor"))
   }
@@ -109,5 +109,12 @@ fn combined_loading(combination: Combination, cases: [LoadCase], structure: Stru
 }
 
 fn responses(solver: Solver, structure: Structure, loadings: [Loading]) -> List<Response> {
+  proved require every at in solver.unknowns.freedoms { structure.is_held.get(at) == false }
+  proved require every loading in loadings { loading.settlements.size == structure.is_held.size }
+  claim if succeeds { follow(result, loadings, structure) }
+  claim if succeeds {
+    every response in result { response.fits(structure) }
+  }
+
   loadings.map(loading => Response(structure, loading, solver.solve(structure, loading)))
 }

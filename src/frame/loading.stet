@@ -2,8 +2,9 @@
 import ./balance { Tally }
 import ./force { Force }
 import ./mistakes { Mistake, finite }
-import ./model { Axes, DistributedLoad, JointLoad, LoadCase, PointLoad, Settlement }
+import ./model { Axes, Direction, DistributedLoad, JointLoad, LoadCase, PointLoad, Settlement }
 import ./span { Point, SpanLoads, Spread, place_on }
+import ./stated { settled }
 import ./structure { Bar, Structure, freedom }
 
 internal type Loading {
@@ -25,10 +26,49 @@ internal fn Loading.new(name: Str, structure: Structure) -> Loading {
 }
 
 internal fn Loading.add_case(edit self, structure: Structure, case: LoadCase, factor: F64) {
+  claim @name == old @name and @settlements.size == (old @settlements).size
+  claim if succeeds {
+    @has_settled(old @settlements, structure, case.settlements, factor)
+  }
+
   for load in case.joint_loads { @add_joint_load(structure, load, factor) }
   for load in case.point_loads { @add_point_load(structure, load, factor) }
   for load in case.distributed_loads { @add_distributed_load(structure, load, factor) }
-  for settlement in case.settlements { @add_settlement(structure, settlement, factor) }
+  for i, settlement in case.settlements {
+    invariant @has_settled(old @settlements, structure, case.settlements[..i], factor)
+
+    @add_settlement(structure, settlement, factor)
+  }
+}
+
+// Whether each freedom settles by just `amount`.
+internal spec fn Loading.settles_by(
+  self,
+  structure: Structure,
+  amount: fn(Str, Direction) -> F64,
+) -> Bool {
+  @settlements.size == structure.is_held.size and every i, joint in structure.joints {
+    every direction: Direction {
+      identical(@settlements[freedom(i, direction)], amount(joint.name, direction))
+    }
+  }
+}
+
+// Whether each freedom has settled by just these settlements, from where it was before.
+internal spec fn Loading.has_settled(
+  self,
+  before: [F64],
+  structure: Structure,
+  settlements: [Settlement],
+  factor: F64,
+) -> Bool {
+  @settlements.size == before.size
+    and (before.size != structure.is_held.size or every i, joint in structure.joints {
+      every direction: Direction {
+        at = freedom(i, direction)
+        identical(@settlements[at], settled(before[at], settlements, factor, joint.name, direction))
+      }
+    })
 }
 
 fn Loading.add_joint_load(edit self, structure: Structure, load: JointLoad, factor: F64) {

@@ -25,6 +25,14 @@ pub data Displacement { joint: Text, x: F64, y: F64, rotation: F64? }
 // What a support exerts on the frame. It's zero in a direction that the support doesn't hold.
 pub data Reaction { joint: Text, fx: F64, fy: F64, moment: F64 }
 
+internal spec fn Displacement.part(self, direction: Direction) -> F64? {
+  match direction {
+    :x => @x
+    :y => @y
+    :rotation => @rotation
+  }
+}
+
 internal spec fn Reaction.part(self, direction: Direction) -> F64 {
   match direction {
     :x => @fx
@@ -61,12 +69,9 @@ internal fn Response.new(structure: Structure, loading: Loading, state: State) -
     with_reactions(loading.tally, result.reactions, structure).is_balanced()
   }
 
-  claim if succeeds { result.name == loading.name }
-  claim if succeeds { identical(result.reactions, reactions_in(state, structure)) }
+  claim if succeeds { result.name == loading.name and result.fits(structure) }
   claim if succeeds {
-    result.members.size == structure.bars.size and every i, bar in structure.bars {
-      result.members[i].name == bar.name and result.members[i].hinges == bar.hinges
-    }
+    result.holds_supports_at(structure, at => state.movements[at].high)
   }
 
   reactions = reactions_in(state, structure)
@@ -110,23 +115,8 @@ fn with_reactions(take tally: Tally, reactions: [Reaction], structure: Structure
   tally
 }
 
-// Whether a reaction is at one of the joints, and is zero in each direction that isn't held there.
-spec fn Reaction.is_where_held(self, structure: Structure) -> Bool {
-  any at, joint in structure.joints {
-    joint.name == @joint and every direction: Direction {
-      structure.is_held[freedom(at, direction)] or @part(direction) == 0.0
-    }
-  }
-}
-
 fn reactions_in(state: State, structure: Structure) -> List<Reaction> {
-  claim every reaction in result { reaction.is_where_held(structure) }
-  claim every at, joint in structure.joints {
-    every direction: Direction {
-      not structure.is_held[freedom(at, direction)]
-        or any reaction in result { reaction.joint == joint.name }
-    }
-  }
+  claim are_at_supports(result, structure)
 
   var reactions = List<Reaction>()
   for at, joint in structure.joints {
@@ -151,4 +141,48 @@ fn displacements_in(state: State, structure: Structure) -> List<Displacement> {
     y: state.movements[freedom(at, :y)].high,
     rotation: if has_rotation[at] { state.movements[freedom(at, :rotation)].high } else { none },
   })
+}
+
+// Whether it has the structure's members, with their hinges, and reactions at just its supports.
+internal spec fn Response.fits(self, structure: Structure) -> Bool {
+  are_at_supports(@reactions, structure)
+    and @members.size == structure.bars.size
+    and every i, bar in structure.bars {
+      @members[i].name == bar.name and @members[i].hinges == bar.hinges
+    }
+}
+
+// Whether each joint that's held has a reaction, and each reaction is zero where it isn't held.
+spec fn are_at_supports(reactions: [Reaction], structure: Structure) -> Bool {
+  (every reaction in reactions { reaction.is_where_held(structure) })
+    and every at, joint in structure.joints {
+      every direction: Direction {
+        not structure.is_held[freedom(at, direction)]
+          or any reaction in reactions { reaction.joint == joint.name }
+      }
+    }
+}
+
+// Whether a reaction is at one of the joints, and is zero in each direction that isn't held there.
+spec fn Reaction.is_where_held(self, structure: Structure) -> Bool {
+  any at, joint in structure.joints {
+    joint.name == @joint and every direction: Direction {
+      structure.is_held[freedom(at, direction)] or @part(direction) == 0.0
+    }
+  }
+}
+
+// Whether each joint is listed, and each freedom that's held has moved by just `amount`.
+internal spec fn Response.holds_supports_at(
+  self,
+  structure: Structure,
+  amount: fn(Size) -> F64,
+) -> Bool {
+  @displacements.size == structure.joints.size and every i, moved in @displacements {
+    moved.joint == structure.joints[i].name and every direction: Direction {
+      at = freedom(i, direction)
+      not structure.is_held[at]
+        or (moved.part(direction) is some(found) and identical(found, amount(at)))
+    }
+  }
 }

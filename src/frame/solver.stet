@@ -8,7 +8,7 @@ import ./unknowns { Unknowns }
 import ./wide { Wide }
 
 // The factored stiffness matrix of a stable frame, which serves for all of its loadings.
-internal type Solver { unknowns: Unknowns, factor: Factor }
+internal type Solver { pub readonly unknowns: Unknowns, factor: Factor }
 
 // The frame in one position.
 internal data State {
@@ -19,6 +19,8 @@ internal data State {
 }
 
 internal fn Solver.new(structure: Structure, take unknowns: Unknowns) -> Solver {
+  claim result.unknowns.freedoms == (old unknowns).freedoms
+
   var rows = List<Row>()
   for bar in structure.bars {
     for way in deformations(bar.hinges) {
@@ -31,16 +33,27 @@ internal fn Solver.new(structure: Structure, take unknowns: Unknowns) -> Solver 
   Solver { factor: Factor(unknowns.freedoms.size, rows), unknowns }
 }
 
+// Whether each freedom that isn't solved for is just where its settlement puts it.
+internal spec fn Solver.leaves_settled(self, movements: [Wide], loading: Loading) -> Bool {
+  movements.size == loading.settlements.size and every at, amount in loading.settlements {
+    @unknowns.freedoms.has(at) or identical(movements[at].high, amount)
+  }
+}
+
 // One step would be enough without rounding. The others solve for what it left unbalanced, for as
 // long as that helps (iterative refinement). Progress shows in the forces where the frame is stiff,
 // and in the movements where it's soft, so both are watched. An overflow counts as no progress.
 internal fn Solver.solve(self, structure: Structure, loading: Loading) -> State {
+  claim @leaves_settled(result.movements, loading)
+
   settled = loading.settlements.map(amount => Wide { high: amount })
   var state = @state_at(settled, structure, loading)
   _ = @step(edit state, structure, loading)
 
   var least_error = F64.infinity(), least_change = F64.infinity()
   loop {
+    invariant @leaves_settled(state.movements, loading)
+
     change = @step(edit state, structure, loading)
     if not (state.error < least_error / 2.0 or change < least_change / 2.0) { return state }
     least_error = min(least_error, state.error)
@@ -50,6 +63,10 @@ internal fn Solver.solve(self, structure: Structure, loading: Loading) -> State 
 
 // Moves the joints to take up what's unbalanced, and returns the largest of those movements.
 fn Solver.step(self, edit state: State, structure: Structure, loading: Loading) -> F64 {
+  claim if @leaves_settled((old state).movements, loading) {
+    @leaves_settled(state.movements, loading)
+  }
+
   forces = @unknowns.freedoms.map(at => state.unbalanced[joint_of(at)].part(direction_of(at)))
   var movements = state.movements, largest = 0.0
   for column, change in @factor.solve(forces) {
@@ -73,6 +90,8 @@ fn Solver.state_at(
   structure: Structure,
   loading: Loading,
 ) -> State {
+  claim identical(result.movements, old movements)
+
   end_forces = List.filled_by(structure.bars.size, i => {
     bar = structure.bars[i]
     locked = loading.on_bars[i].locked_forces(bar.length, bar.hinges)

@@ -8,6 +8,9 @@ internal type Unknowns {
 }
 
 internal fn Unknowns.new(structure: Structure) -> Unknowns {
+  // The solver never moves what a support holds.
+  claim every at in result.freedoms { structure.is_held.get(at) == false }
+
   turns_a_member = structure.rigid_reaches().map(reach => reach is not none)
   var freedoms = List<Size>()
   var columns: List<Size?> = List.filled(structure.is_held.size, none)

@@ -1,0 +1,103 @@
+// Turns what's known of a structure and its loadings into what `analyze` claims of the model.
+part of analysis
+
+// Whether the response is to this loading, and each held direction is where that settles it.
+spec fn follows(response: Response, loading: Loading, structure: Structure) -> Bool {
+  response.name == loading.name
+    and loading.settlements.size == structure.is_held.size
+    and response.holds_supports_at(structure, at => loading.settlements[at])
+}
+
+spec fn follow(responses: [Response], loadings: [Loading], structure: Structure) -> Bool {
+  responses.size == loadings.size
+    and every i, response in responses { follows(response, loadings[i], structure) }
+}
+
+proof fn cases_settle(
+  responses: [Response],
+  loadings: [Loading],
+  structure: Structure,
+  model: Model,
+) {
+  require identical(structure.joints, model.joints), structure.has_supports(model.supports)
+  require follow(responses, loadings, structure), loadings.size == model.cases.size
+  require every i, case in model.cases { is_case(loadings[i], case, structure) }
+  claim settle_as_cases(responses, model)
+
+  prove every i, case in model.cases {
+    supports_move_by(
+      responses[i],
+      model,
+      (joint, direction) => settled_in_case(case, joint, direction),
+    )
+  } by {
+    settles(
+      responses[i],
+      loadings[i],
+      structure,
+      model,
+      (joint, direction) => settled_in_case(case, joint, direction),
+    )
+  }
+}
+
+proof fn combinations_settle(
+  responses: [Response],
+  loadings: [Loading],
+  structure: Structure,
+  model: Model,
+) {
+  require identical(structure.joints, model.joints), structure.has_supports(model.supports)
+  require follow(responses, loadings, structure), loadings.size == model.combinations.size
+  require every i, combination in model.combinations {
+    is_combination(loadings[i], combination, model.cases, structure)
+  }
+
+  claim settle_as_combinations(responses, model)
+
+  prove every i, combination in model.combinations {
+    supports_move_by(
+      responses[i],
+      model,
+      (joint, direction) => settled_in_combination(combination, model.cases, joint, direction),
+    )
+  } by {
+    settles(
+      responses[i],
+      loadings[i],
+      structure,
+      model,
+      (joint, direction) => settled_in_combination(combination, model.cases, joint, direction),
+    )
+  }
+}
+
+proof fn settles(
+  response: Response,
+  loading: Loading,
+  structure: Structure,
+  model: Model,
+  amount: fn(Str, Direction) -> F64,
+) {
+  require identical(structure.joints, model.joints), structure.has_supports(model.supports)
+  require follows(response, loading, structure), loading.settles_by(structure, amount)
+  claim supports_move_by(response, model, amount)
+}
+
+spec fn is_case(loading: Loading, case: LoadCase, structure: Structure) -> Bool {
+  loading.name == case.name
+    and loading.settles_by(structure, (joint, direction) => settled_in_case(case, joint, direction))
+}
+
+spec fn is_combination(
+  loading: Loading,
+  combination: Combination,
+  cases: [LoadCase],
+  structure: Structure,
+) -> Bool {
+  loading.name == combination.name
+    and loading.settles_by(
+      structure,
+      (joint, direction) => settled_in_combination(combination, cases, joint, direction),
+    )
+}
