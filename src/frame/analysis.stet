@@ -5,14 +5,16 @@ import ./loading { Loading }
 import ./mistakes { Mistake, add_name, checking, finite }
 import ./model { Combination, Direction, LoadCase, Model }
 import ./promises {
-  has_free_hinges, lists_reactions, reacts_only_where_held, settle_as_cases, settle_as_combinations,
-  supports_move_by,
+  has_free_hinges, has_spinning_joint, lists_reactions, names_spinning_joints,
+  reacts_only_where_held, settle_as_cases, settle_as_combinations, supports_move_by,
 }
 import ./response { Response }
 import ./solver { Solver }
-import ./stability { Mechanism, find_mechanisms, spinning_joints }
-import ./stated { settled_by_factors, settled_in_case, settled_in_combination }
-import ./structure { Structure }
+import ./stability { Mechanism, find_mechanisms, is_spun, spinning_joints }
+import ./stated {
+  is_rigid_at, moment_on, settled_by_factors, settled_in_case, settled_in_combination, spins,
+}
+import ./structure { Structure, turns_any }
 import ./unknowns { Unknowns }
 
 // An unstable frame has no numbers to read by mistake.
@@ -32,6 +34,13 @@ pub fn analyze(model: Model) -> Outcome {
   // Numbers are given only if no mechanism was found, and a frame that's refused is told why.
   claim if succeeds and result is :solved(_) { find_mechanisms returned [] }
   claim if succeeds and result is :unstable(found) { not found.is_empty() }
+
+  // A fully hinged joint makes a frame unstable just when a case spins it, and then it's named.
+  claim if succeeds and result is :solved(_) { not has_spinning_joint(model) }
+  claim if succeeds and result is :unstable(found) { names_spinning_joints(found, model) }
+  claim if succeeds and result is :unstable(_) {
+    has_spinning_joint(model) or not find_mechanisms returned []
+  }
 
   claim if succeeds and result is :solved(results) {
     every response in results.cases + results.combinations {
@@ -60,6 +69,7 @@ pub fn analyze(model: Model) -> Outcome {
     })
   )
 
+  proof same_joints_spin(cases, structure, model)
   unknowns = Unknowns(structure)
   mechanisms = find_mechanisms(structure, unknowns) + spinning_joints(structure, cases)
   if not mechanisms.is_empty() { return :unstable(mechanisms) }

@@ -4,7 +4,7 @@ import ./force { Force }
 import ./mistakes { Mistake, finite }
 import ./model { Axes, Direction, DistributedLoad, JointLoad, LoadCase, PointLoad, Settlement }
 import ./span { Point, SpanLoads, Spread, place_on }
-import ./stated { settled }
+import ./stated { moment_on, settled }
 import ./structure { Bar, Structure, freedom }
 
 internal type Loading {
@@ -26,12 +26,21 @@ internal fn Loading.new(name: Str, structure: Structure) -> Loading {
 }
 
 internal fn Loading.add_case(edit self, structure: Structure, case: LoadCase, factor: F64) {
+  claim if succeeds {
+    @has_moments(old @on_joints, structure, case.joint_loads, factor)
+  }
+
   claim @name == old @name and @settlements.size == (old @settlements).size
   claim if succeeds {
     @has_settled(old @settlements, structure, case.settlements, factor)
   }
 
-  for load in case.joint_loads { @add_joint_load(structure, load, factor) }
+  for i, load in case.joint_loads {
+    invariant @has_moments(old @on_joints, structure, case.joint_loads[..i], factor)
+
+    @add_joint_load(structure, load, factor)
+  }
+
   for load in case.point_loads { @add_point_load(structure, load, factor) }
   for load in case.distributed_loads { @add_distributed_load(structure, load, factor) }
   for i, settlement in case.settlements {
@@ -39,6 +48,20 @@ internal fn Loading.add_case(edit self, structure: Structure, case: LoadCase, fa
 
     @add_settlement(structure, settlement, factor)
   }
+}
+
+// Whether the moment on each joint is what it was before, plus those of these loads.
+internal spec fn Loading.has_moments(
+  self,
+  before: [Force],
+  structure: Structure,
+  loads: [JointLoad],
+  factor: F64,
+) -> Bool {
+  @on_joints.size == before.size
+    and (before.size != structure.joints.size or every at, joint in structure.joints {
+      identical(@on_joints[at].moment, moment_on(before[at].moment, loads, factor, joint.name))
+    })
 }
 
 // Whether each freedom settles by just `amount`.

@@ -1,7 +1,19 @@
 // The terms in which `analyze` makes its claims. Each sets responses beside the model itself.
 import ./model { Direction, Member, Model, Support }
 import ./response { Response }
-import ./stated { is_held_by, settled_in_case, settled_in_combination }
+import ./stability { Mechanism }
+import ./stated { is_held_by, settled_in_case, settled_in_combination, spins }
+
+internal spec fn has_spinning_joint(model: Model) -> Bool {
+  any joint in model.joints { spins(model, joint.name) }
+}
+
+// Whether each joint that spins has a mechanism of its own.
+internal spec fn names_spinning_joints(mechanisms: [Mechanism], model: Model) -> Bool {
+  every joint in model.joints {
+    not spins(model, joint.name) or any mechanism in mechanisms { mechanism.is_spin_of(joint.name) }
+  }
+}
 
 // Whether each joint that's held has a reaction.
 internal spec fn lists_reactions(response: Response, model: Model) -> Bool {

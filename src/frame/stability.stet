@@ -56,6 +56,17 @@ internal fn find_mechanisms(structure: Structure, unknowns: Unknowns) -> List<Me
 // A joint with no rotation of its own does no harm, until a case puts a moment on it. Nothing can
 // resist that, so the joint spins.
 internal fn spinning_joints(structure: Structure, cases: [Loading]) -> List<Mechanism> {
+  proved require every case in cases { case.on_joints.size == structure.joints.size }
+  claim every at, joint in structure.joints {
+    not is_spun(structure, cases, at) or any spin in result { spin.is_spin_of(joint.name) }
+  }
+
+  claim every spin in result {
+    any at, joint in structure.joints {
+      is_spun(structure, cases, at) and spin.is_spin_of(joint.name)
+    }
+  }
+
   var spins = List<Mechanism>()
   for at, has_rotation in structure.has_rotations() {
     if has_rotation or cases.all(case => case.on_joints[at].moment == 0.0) { continue }
@@ -67,6 +78,19 @@ internal fn spinning_joints(structure: Structure, cases: [Loading]) -> List<Mech
   }
 
   spins
+}
+
+internal spec fn is_spun(structure: Structure, cases: [Loading], joint: Size) -> Bool {
+  not structure.can_take_moment(joint) and any case in cases { case.on_joints[joint].moment != 0.0 }
+}
+
+// Whether this names the joint's rotation and nothing else.
+internal spec fn Mechanism.is_spin_of(self, joint: Str) -> Bool {
+  @movements is [only]
+    and only.joint == joint
+    and only.direction is :rotation
+    and @restraint.joint == joint
+    and @restraint.direction is :rotation
 }
 
 // A row for each deformation of each member. A rotation is measured by how far it swings its

@@ -1,9 +1,31 @@
 // What a model states, worked out from its names alone. Claims compare the library's answers with
 // these, so they share none of its code, and are never built.
-import ./model { Combination, Direction, LoadCase, Settlement, Support }
+import ./model { Combination, Direction, JointLoad, LoadCase, Member, Model, Settlement, Support }
 
 internal spec fn is_held_by(supports: [Support], joint: Str, direction: Direction) -> Bool {
   any support in supports { support.joint == joint and support.holds.has(direction) }
+}
+
+// Whether some member meets this joint with an end that isn't hinged.
+internal spec fn is_rigid_at(members: [Member], joint: Str) -> Bool {
+  any member in members {
+    (member.start == joint and member.hinges is :neither | :end)
+      or (member.end == joint and member.hinges is :neither | :start)
+  }
+}
+
+// Whether some case puts a moment on this joint, where no member or support can resist one.
+internal spec fn spins(model: Model, joint: Str) -> Bool {
+  not is_rigid_at(model.members, joint)
+    and not is_held_by(model.supports, joint, :rotation)
+    and any case in model.cases { moment_on(0.0, case.joint_loads, 1.0, joint) != 0.0 }
+}
+
+// Adds to `start` the moment of each load that's on this joint, times the factor.
+internal spec fn moment_on(start: F64, loads: [JointLoad], factor: F64, joint: Str) -> F64 {
+  last = loads.last() else return start
+  before = moment_on(start, loads[..loads.size - 1], factor, joint)
+  if last.joint == joint { before + last.moment * factor } else { before }
 }
 
 // How far a place settles in a case.

@@ -111,11 +111,28 @@ internal fn Structure.extent(self) -> F64 {
 
 fn spread(values: [F64]) -> F64 { (values.max() else 0.0) - (values.min() else 0.0) }
 
+// Whether one of these bars turns with this joint.
+internal spec fn turns_any(bars: [Bar], joint: Int) -> Bool {
+  any bar in bars {
+    (bar.start == joint and not bar.hinges.at_start) or (bar.end == joint and not bar.hinges.at_end)
+  }
+}
+
+internal spec fn Structure.can_take_moment(self, joint: Size) -> Bool {
+  turns_any(@bars, joint) or @is_held[freedom(joint, :rotation)]
+}
+
 // For each joint, the length of the longest member that turns with it. That's none where every
 // member is hinged.
 internal fn Structure.rigid_reaches(self) -> List<F64?> {
+  claim result.size == @joints.size
+  claim every at, reach in result { (reach is not none) == turns_any(@bars, at) }
+
   var reaches: List<F64?> = List.filled(@joints.size, none)
-  for bar in @bars {
+  for i, bar in @bars {
+    invariant reaches.size == @joints.size
+    invariant every at, reach in reaches { (reach is not none) == turns_any(@bars[..i], at) }
+
     if not bar.hinges.at_start {
       reaches[bar.start] = max(bar.length, reaches[bar.start] else 0.0)
     }
@@ -130,6 +147,9 @@ internal fn Structure.rigid_reaches(self) -> List<F64?> {
 
 // For each joint, whether a member or a support gives it a rotation of its own.
 internal fn Structure.has_rotations(self) -> List<Bool> {
+  claim result.size == @joints.size
+  claim every at, has_rotation in result { has_rotation == @can_take_moment(at) }
+
   reaches = @rigid_reaches()
   List.filled_by(@joints.size, at => reaches[at] is not none or @is_held[freedom(at, :rotation)])
 }

@@ -1,6 +1,6 @@
 // Chooses the movements to solve for, and gives each a column in the equations.
 import ./model { Direction }
-import ./structure { Structure, freedom }
+import ./structure { Structure, freedom, turns_any }
 
 internal type Unknowns {
   pub readonly freedoms: List<Size>,  // the freedom in each column
@@ -10,6 +10,11 @@ internal type Unknowns {
 internal fn Unknowns.new(structure: Structure) -> Unknowns {
   // The solver never moves what a support holds.
   claim every at in result.freedoms { structure.is_held.get(at) == false }
+
+  // Nothing resists the turning of a joint where every member is hinged, so that's left out too.
+  claim every joint in 0..structure.joints.size {
+    turns_any(structure.bars, joint) or not result.freedoms.has(freedom(joint, :rotation))
+  }
 
   turns_a_member = structure.rigid_reaches().map(reach => reach is not none)
   var freedoms = List<Size>()

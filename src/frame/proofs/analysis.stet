@@ -84,8 +84,25 @@ proof fn settles(
   claim supports_move_by(response, model, amount)
 }
 
+proof fn same_joints_spin(loadings: [Loading], structure: Structure, model: Model) {
+  require identical(structure.joints, model.joints), structure.has_supports(model.supports)
+  require structure.has_members(model.members), loadings.size == model.cases.size
+  require every i, case in model.cases { is_case(loadings[i], case, structure) }
+  claim every at, joint in model.joints {
+    is_spun(structure, loadings, at) == spins(model, joint.name)
+  }
+
+  prove every at, joint in model.joints {
+    turns_any(structure.bars, at) == is_rigid_at(model.members, joint.name)
+  }
+}
+
 spec fn is_case(loading: Loading, case: LoadCase, structure: Structure) -> Bool {
   loading.name == case.name
+    and loading.on_joints.size == structure.joints.size
+    and (every at, joint in structure.joints {
+      identical(loading.on_joints[at].moment, moment_on(0.0, case.joint_loads, 1.0, joint.name))
+    })
     and loading.settles_by(structure, (joint, direction) => settled_in_case(case, joint, direction))
 }
 
