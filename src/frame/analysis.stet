@@ -12,7 +12,8 @@ import ./response { Response }
 import ./solver { Solver }
 import ./stability { Mechanism, find_mechanisms, is_spun, spinning_joints }
 import ./stated {
-  is_rigid_at, moment_on, settled_by_factors, settled_in_case, settled_in_combination, spins,
+  is_rigid_at, moment_on, names_only_cases, settles_only_supports, settled_by_factors,
+  settled_in_case, settled_in_combination, spins,
 }
 import ./structure { Structure, turns_any }
 import ./unknowns { Unknowns }
@@ -55,6 +56,15 @@ pub fn analyze(model: Model) -> Outcome {
     settle_as_cases(results.cases, model) and settle_as_combinations(results.combinations, model)
   }
 
+  // No settlement or factor is dropped for having nothing to act on.
+  claim if succeeds {
+    every case in model.cases { settles_only_supports(case, model.supports) }
+  }
+
+  claim if succeeds {
+    every combination in model.combinations { names_only_cases(combination, model.cases) }
+  }
+
   structure = Structure(model)
   var names = Map<Text, Size>()
   cases = model.cases.map(case => checking("case", case.name, () => {
@@ -69,6 +79,7 @@ pub fn analyze(model: Model) -> Outcome {
     })
   )
 
+  proof only_supports_settle(structure, model)
   proof same_joints_spin(cases, structure, model)
   unknowns = Unknowns(structure)
   mechanisms = find_mechanisms(structure, unknowns) + spinning_joints(structure, cases)
@@ -87,6 +98,9 @@ pub fn analyze(model: Model) -> Outcome {
 
 fn case_loading(case: LoadCase, structure: Structure) -> Loading {
   claim if succeeds { is_case(result, case, structure) }
+  claim if succeeds {
+    every it in case.settlements { structure.holds(it.joint, it.direction) }
+  }
 
   var loading = Loading(case.name, structure)
   loading.add_case(structure, case, 1.0)
@@ -97,6 +111,7 @@ fn case_loading(case: LoadCase, structure: Structure) -> Loading {
 // gets its own check of balance, and its own peaks within members.
 fn combined_loading(combination: Combination, cases: [LoadCase], structure: Structure) -> Loading {
   claim if succeeds { is_combination(result, combination, cases, structure) }
+  claim if succeeds { names_only_cases(combination, cases) }
 
   var loading = Loading(combination.name, structure)
   spec factors = combination.factors.entry_list()

@@ -30,6 +30,10 @@ internal fn Loading.add_case(edit self, structure: Structure, case: LoadCase, fa
     @has_moments(old @on_joints, structure, case.joint_loads, factor)
   }
 
+  claim if succeeds {
+    every it in case.settlements { structure.holds(it.joint, it.direction) }
+  }
+
   claim @name == old @name and @settlements.size == (old @settlements).size
   claim if succeeds {
     @has_settled(old @settlements, structure, case.settlements, factor)
@@ -45,6 +49,7 @@ internal fn Loading.add_case(edit self, structure: Structure, case: LoadCase, fa
   for load in case.distributed_loads { @add_distributed_load(structure, load, factor) }
   for i, settlement in case.settlements {
     invariant @has_settled(old @settlements, structure, case.settlements[..i], factor)
+    invariant every it in case.settlements[..i] { structure.holds(it.joint, it.direction) }
 
     @add_settlement(structure, settlement, factor)
   }

@@ -13,6 +13,12 @@ internal data Spread { from: F64, to: F64, first: Force, last: Force }
 // Returns none if this distance isn't on the member. A length is worked out from coordinates, so a
 // distance that's within rounding of an end counts as that end.
 internal fn place_on(length: F64, distance: F64) -> F64? {
+  // Every distance on the member is accepted, and none is moved by more than a billionth of it.
+  claim if 0.0 <= distance <= length { result is not none }
+  claim if 0.0 < length <= F64.max_value() and result is some(at) {
+    0.0 <= at <= length and (at == distance or (distance - at).abs() <= 1e-9 * length)
+  }
+
   rounding = 1e-9 * length
   if distance.abs() <= rounding { return 0.0 }
   if (distance - length).abs() <= rounding { return length }

@@ -6,6 +6,20 @@ internal spec fn is_held_by(supports: [Support], joint: Str, direction: Directio
   any support in supports { support.joint == joint and support.holds.has(direction) }
 }
 
+// Whether each of the case's settlements is in a direction that's held.
+internal spec fn settles_only_supports(case: LoadCase, supports: [Support]) -> Bool {
+  every settlement in case.settlements {
+    is_held_by(supports, settlement.joint, settlement.direction)
+  }
+}
+
+// Whether each of the combination's factors is for one of these cases.
+internal spec fn names_only_cases(combination: Combination, cases: [LoadCase]) -> Bool {
+  every name, _ in combination.factors {
+    any case in cases { case.name == name }
+  }
+}
+
 // Whether some member meets this joint with an end that isn't hinged.
 internal spec fn is_rigid_at(members: [Member], joint: Str) -> Bool {
   any member in members {

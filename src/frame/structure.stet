@@ -46,6 +46,10 @@ internal spec fn Structure.has_members(self, members: [Member]) -> Bool {
   }
 }
 
+internal spec fn Structure.holds(self, name: Str, direction: Direction) -> Bool {
+  any at, joint in @joints { joint.name == name and @is_held[freedom(at, direction)] }
+}
+
 // Whether the structure is held just where these supports say.
 internal spec fn Structure.has_supports(self, supports: [Support]) -> Bool {
   every at, joint in @joints {

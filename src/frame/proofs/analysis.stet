@@ -84,6 +84,15 @@ proof fn settles(
   claim supports_move_by(response, model, amount)
 }
 
+proof fn only_supports_settle(structure: Structure, model: Model) {
+  require structure.has_supports(model.supports)
+  require every case in model.cases {
+    every it in case.settlements { structure.holds(it.joint, it.direction) }
+  }
+
+  claim every case in model.cases { settles_only_supports(case, model.supports) }
+}
+
 proof fn same_joints_spin(loadings: [Loading], structure: Structure, model: Model) {
   require identical(structure.joints, model.joints), structure.has_supports(model.supports)
   require structure.has_members(model.members), loadings.size == model.cases.size
