@@ -53,6 +53,10 @@ fn complain(exit: Exit, message: Str) -> u8 {
 }
 
 fn main() -> u8 {
+  // Another program can trust the exit code: lost output never looks like an answer.
+  claim not io.with_stdout failed _ or result == 4
+  claim not io.with_stdout returned _ or result == if analyze returned :solved(_) { 0 } else { 1 }
+
   options = cli.read<Options>("frame") catch e { return cli.report(e) }
   model = read_model(options.file) catch e {
     return match e {

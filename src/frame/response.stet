@@ -69,6 +69,11 @@ internal fn Response.new(structure: Structure, loading: Loading, state: State) -
     with_reactions(loading.tally, result.reactions, structure).is_balanced()
   }
 
+  // The limit is written out, so that a change to `tolerance` can't loosen the claim with the code.
+  claim if succeeds {
+    state.error <= 1e-9 * with_reactions(loading.tally, result.reactions, structure).size()
+  }
+
   claim if succeeds { result.name == loading.name and result.fits(structure) }
   claim if succeeds {
     result.holds_supports_at(structure, at => state.movements[at].high)
