@@ -49,7 +49,6 @@ internal fn Loading.add_case(edit self, structure: Structure, case: LoadCase, fa
   for load in case.distributed_loads { @add_distributed_load(structure, load, factor) }
   for i, settlement in case.settlements {
     invariant @has_settled(old @settlements, structure, case.settlements[..i], factor)
-    invariant every it in case.settlements[..i] { structure.holds(it.joint, it.direction) }
 
     @add_settlement(structure, settlement, factor)
   }

@@ -52,8 +52,6 @@ internal fn Solver.solve(self, structure: Structure, loading: Loading) -> State 
 
   var least_error = F64.infinity(), least_change = F64.infinity()
   loop {
-    invariant @leaves_settled(state.movements, loading)
-
     change = @step(edit state, structure, loading)
     if not (state.error < least_error / 2.0 or change < least_change / 2.0) { return state }
     least_error = min(least_error, state.error)

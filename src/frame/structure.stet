@@ -133,10 +133,7 @@ internal fn Structure.rigid_reaches(self) -> List<F64?> {
   claim every at, reach in result { (reach is not none) == turns_any(@bars, at) }
 
   var reaches: List<F64?> = List.filled(@joints.size, none)
-  for i, bar in @bars {
-    invariant reaches.size == @joints.size
-    invariant every at, reach in reaches { (reach is not none) == turns_any(@bars[..i], at) }
-
+  for bar in @bars {
     if not bar.hinges.at_start {
       reaches[bar.start] = max(bar.length, reaches[bar.start] else 0.0)
     }

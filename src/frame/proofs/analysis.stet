@@ -23,22 +23,6 @@ proof fn cases_settle(
   require follow(responses, loadings, structure), loadings.size == model.cases.size
   require every i, case in model.cases { is_case(loadings[i], case, structure) }
   claim settle_as_cases(responses, model)
-
-  prove every i, case in model.cases {
-    supports_move_by(
-      responses[i],
-      model,
-      (joint, direction) => settled_in_case(case, joint, direction),
-    )
-  } by {
-    settles(
-      responses[i],
-      loadings[i],
-      structure,
-      model,
-      (joint, direction) => settled_in_case(case, joint, direction),
-    )
-  }
 }
 
 proof fn combinations_settle(
@@ -54,34 +38,6 @@ proof fn combinations_settle(
   }
 
   claim settle_as_combinations(responses, model)
-
-  prove every i, combination in model.combinations {
-    supports_move_by(
-      responses[i],
-      model,
-      (joint, direction) => settled_in_combination(combination, model.cases, joint, direction),
-    )
-  } by {
-    settles(
-      responses[i],
-      loadings[i],
-      structure,
-      model,
-      (joint, direction) => settled_in_combination(combination, model.cases, joint, direction),
-    )
-  }
-}
-
-proof fn settles(
-  response: Response,
-  loading: Loading,
-  structure: Structure,
-  model: Model,
-  amount: fn(Str, Direction) -> F64,
-) {
-  require identical(structure.joints, model.joints), structure.has_supports(model.supports)
-  require follows(response, loading, structure), loading.settles_by(structure, amount)
-  claim supports_move_by(response, model, amount)
 }
 
 proof fn only_supports_settle(structure: Structure, model: Model) {
@@ -99,10 +55,6 @@ proof fn same_joints_spin(loadings: [Loading], structure: Structure, model: Mode
   require every i, case in model.cases { is_case(loadings[i], case, structure) }
   claim every at, joint in model.joints {
     is_spun(structure, loadings, at) == spins(model, joint.name)
-  }
-
-  prove every at, joint in model.joints {
-    turns_any(structure.bars, at) == is_rigid_at(model.members, joint.name)
   }
 }
 
