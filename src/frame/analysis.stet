@@ -3,19 +3,19 @@ part proofs/analysis
 
 import ./loading { Loading }
 import ./mistakes { Mistake, add_name, checking, finite }
-import ./model { Combination, Direction, LoadCase, Model }
+import ./model { Combination, LoadCase, Model }
 import ./promises {
   has_free_hinges, has_spinning_joint, lists_reactions, names_spinning_joints,
-  reacts_only_where_held, settle_as_cases, settle_as_combinations, supports_move_by,
+  reacts_only_where_held, settle_as_cases, settle_as_combinations,
 }
 import ./response { Response }
 import ./solver { Solver }
 import ./stability { Mechanism, find_mechanisms, is_spun, spinning_joints }
 import ./stated {
-  is_rigid_at, moment_on, names_only_cases, settles_only_supports, settled_by_factors,
-  settled_in_case, settled_in_combination, spins,
+  moment_on, names_only_cases, settles_only_supports, settled_by_factors, settled_in_case,
+  settled_in_combination, spins,
 }
-import ./structure { Structure, turns_any }
+import ./structure { Structure }
 import ./unknowns { Unknowns }
 
 // An unstable frame has no numbers to read by mistake.
