@@ -1,6 +1,7 @@
 #!/usr/bin/env python3
 """Compares the built program with the stiffness method in 100-digit arithmetic, on random frames
-whose stiffnesses span 16 powers of ten. Plain floats would lose every digit on these."""
+whose stiffnesses span 16 powers of ten. Plain floats would lose every digit on these. Where they
+span 42, the program may refuse a frame, but any answer that it gives still has to be right."""
 import decimal, json, os, random, subprocess
 from decimal import Decimal
 
@@ -8,14 +9,14 @@ decimal.getcontext().prec = 100
 DIRECTIONS = ["x", "y", "rotation"]
 
 
-def draw_model(rng):
+def draw_model(rng, powers):
     """A tree of unhinged members on a fixed base, which is stable, with more members across it."""
     count = rng.randint(3, 8)
     pairs = [(rng.randrange(i), i) for i in range(1, count)]
     pairs += [rng.sample(range(count), 2) for _ in range(rng.randint(0, count))]
     members = []
     for i, (start, end) in enumerate(pairs):
-        scale = 10 ** rng.uniform(0, 14)
+        scale = 10 ** rng.uniform(0, powers)
         members.append({
             "name": str(i), "start": str(start), "end": str(end),
             "ea": scale * rng.uniform(1, 100), "ei": scale,
@@ -90,11 +91,14 @@ def error(found, wanted):
     return max(abs(Decimal(a) - b) for a, b in zip(found, wanted)) / max(map(abs, wanted))
 
 
-for seed in range(300):
-    model = draw_model(random.Random(seed))
+def compare(seed, powers, tolerance, may_refuse=False):
+    """Returns whether the frame was solved."""
+    model = draw_model(random.Random(seed), powers)
     run = subprocess.run(
         [os.environ["PROGRAM"], "--json"], input=json.dumps(model), capture_output=True, text=True
     )
+    if may_refuse and run.returncode == 3:
+        return False
     assert run.returncode == 0, f"seed {seed}: exit {run.returncode}: {run.stderr}"
     case = json.loads(run.stdout)["cases"][0]
     moved, forces = exact_answer(model)
@@ -102,4 +106,13 @@ for seed in range(300):
         error([joint[k] for joint in case["displacements"] for k in DIRECTIONS], moved),
         error([m["sections"][0][k] for m in case["members"] for k in ("axial", "shear", "moment")], forces),
     )
-    assert max(errors) < 1e-9, f"seed {seed}: errors of {errors[0]:.1e} and {errors[1]:.1e}"
+    assert max(errors) < tolerance, f"seed {seed}: errors of {errors[0]:.1e} and {errors[1]:.1e}"
+    return True
+
+
+for seed in range(300):
+    compare(seed, 14, 1e-9)
+
+# Out here an answer may only just pass the program's checks. Those allow a billionth of all the
+# forces together, which is more than a billionth of the largest.
+assert sum(compare(seed, 40, 1e-7, may_refuse=True) for seed in range(2000)) > 1200

@@ -254,6 +254,33 @@ test "numbers that floats can't handle are refused, and not answered wrongly" {
   expect respond(frame, on_joint(JointLoad { joint: "B", fx: 1.0 })) fails Inaccurate { .. }
 }
 
+test "huge reactions to a settlement don't excuse movements that haven't converged" {
+  frame = Model {
+    joints: joints_at([(0.0, 0.0), (4.0, 0.0), (-12.1, 6.9)]),
+    members: [
+      Member { ..member("AB"), ea: 1e32, ei: 1e32 },
+      member("AC"),
+      Member { ..member("CA", :both), ea: each(1e33, 1e34, 1e35, 1e36) },
+    ],
+    supports: [fixed("A"), roller("B")],
+  }
+
+  // The load swings C about A, against nothing but the bending of AC. Floats may not be able
+  // to find how far, but then they have to say so.
+  load = JointLoad { joint: "C", fx: 6.9, fy: 12.1 }
+  case = LoadCase { ..settling("B", :y, 0.01), joint_loads: [load] }
+  response = respond(frame, case) catch Inaccurate(_) { return }
+  give = 6.9.hypot(12.1).powi(3) / (3.0 * ei)
+  expect_near(response.moved("C")[..2], [6.9 * give, 12.1 * give])
+}
+
+test "a sloping arch that's only just sound is solved, with its huge movements" {
+  rise = each(3e-9, 5e-9, 1e-8, 1e-7)
+  frame = two_bars((0.0, 0.0), (0.8 - 0.6 * rise, 0.6 + 0.8 * rise), (1.6, 1.2))
+  moved = respond(frame, on_joint(JointLoad { joint: "B", fx: 0.6, fy: -0.8 })).moved("B")
+  expect (moved[0].hypot(moved[1]) * 2.0 * ea * rise * rise - 1.0).abs() < 1e-6
+}
+
 // Returns what's wrong with these loads, on a simply supported beam that's 4 long.
 fn complaint(cases: [LoadCase], combinations: [Combination] = []) -> Text {
   _ = analyze(Model { ..beam(4.0, [pin("A"), roller("B")]), cases, combinations }) catch e {

@@ -7,6 +7,10 @@ import ./sections { MemberForces }
 import ./solver { State }
 import ./structure { Structure, freedom }
 
+// The share of the largest movement that the solver's last step may still change. Rounding alone
+// comes to a tenth of this, in a frame that's only just sound.
+const most_drift = 1e-6
+
 // The lists are in the order of the model's joints and members.
 pub type Response {
   pub readonly name: Text,
@@ -84,27 +88,32 @@ internal fn Response.new(structure: Structure, loading: Loading, state: State) -
   is_accurate = tally.is_balanced() and state.error <= tolerance * tally.size()
   if not is_accurate { fail Inaccurate { name: loading.name } }
 
+  // A settlement of a very stiff member has huge reactions, beside which the check above would pass
+  // a soft part that's nowhere near its place. So unless the joints are in equilibrium against the
+  // loads alone, they have to have stopped moving.
   displacements = displacements_in(state, structure)
+  reach = largest_movement(displacements, tally.lever)
+  has_converged = state.error <= tolerance * tally.loads or state.drift <= most_drift * reach
+  if not has_converged { fail Inaccurate { name: loading.name } }
+
   members = List.filled_by(structure.bars.size, i => {
     MemberForces(structure.bars[i], state.end_forces[i], loading.on_bars[i])
   })
 
-  Response {
-    name: loading.name,
-    displacements,
-    reactions,
-    members,
-    noise: noise(tally, displacements),
-  }
+  Response { name: loading.name, displacements, reactions, members, noise: noise(tally, reach) }
 }
 
-fn noise(tally: Tally, displacements: [Displacement]) -> Noise {
+// A rotation counts for as far as it swings the end of the lever.
+fn largest_movement(displacements: [Displacement], lever: F64) -> F64 {
   var reach = 0.0
   for moved in displacements {
-    reach =
-      max(reach, moved.x.abs() + moved.y.abs() + (moved.rotation else 0.0).abs() * tally.lever)
+    reach = max(reach, moved.x.abs() + moved.y.abs() + (moved.rotation else 0.0).abs() * lever)
   }
 
+  reach
+}
+
+fn noise(tally: Tally, reach: F64) -> Noise {
   force = 1e-13 * tally.size()
   distance = 1e-13 * reach
   Noise { force, moment: force * tally.lever, distance, rotation: distance / tally.lever }

@@ -28,3 +28,19 @@ test "a joint that isn't in equilibrium is refused, though the reactions balance
   error = each(2.2e-8, F64.infinity(), F64.nan())
   expect tampered(pull, state => state.error = error) fails Inaccurate { name: "load" }
 }
+
+test "joints that are still moving are refused, unless the loads alone are balanced" {
+  // The tip moves by 0.02, and only the reaction makes up for an error of over 1e-8.
+  (error, drift, is_accepted) = each(
+    (1.1e-8, 1.9e-8, true),
+    (1.1e-8, 2.1e-8, false),
+    (1.1e-8, F64.nan(), false),
+    (0.9e-8, 1.0, true),
+  )
+
+  if is_accepted {
+    expect tampered(pull, state => state = State { ..state, error, drift }) succeeds
+  } else {
+    expect tampered(pull, state => state = State { ..state, error, drift }) fails Inaccurate { .. }
+  }
+}

@@ -16,6 +16,7 @@ internal data State {
   end_forces: List<EndForces>,  // on each member
   unbalanced: List<Force>,      // on each joint, from its loads and members. A support takes it up
   error: F64,                   // the largest part of that which no support takes up
+  drift: F64 = F64.infinity(),  // the largest movement in the step that led here
 }
 
 internal fn Solver.new(structure: Structure, take unknowns: Unknowns) -> Solver {
@@ -48,19 +49,19 @@ internal fn Solver.solve(self, structure: Structure, loading: Loading) -> State 
 
   settled = loading.settlements.map(amount => Wide { high: amount })
   var state = @state_at(settled, structure, loading)
-  _ = @step(edit state, structure, loading)
+  @step(edit state, structure, loading)
 
-  var least_error = F64.infinity(), least_change = F64.infinity()
+  var least_error = F64.infinity(), least_drift = F64.infinity()
   loop {
-    change = @step(edit state, structure, loading)
-    if not (state.error < least_error / 2.0 or change < least_change / 2.0) { return state }
+    @step(edit state, structure, loading)
+    if not (state.error < least_error / 2.0 or state.drift < least_drift / 2.0) { return state }
     least_error = min(least_error, state.error)
-    least_change = min(least_change, change)
+    least_drift = min(least_drift, state.drift)
   }
 }
 
-// Moves the joints to take up what's unbalanced, and returns the largest of those movements.
-fn Solver.step(self, edit state: State, structure: Structure, loading: Loading) -> F64 {
+// Moves the joints to take up what's unbalanced.
+fn Solver.step(self, edit state: State, structure: Structure, loading: Loading) {
   claim if @leaves_settled((old state).movements, loading) {
     @leaves_settled(state.movements, loading)
   }
@@ -74,7 +75,7 @@ fn Solver.step(self, edit state: State, structure: Structure, loading: Loading) 
   }
 
   state = @state_at(movements, structure, loading)
-  largest
+  state.drift = largest
 }
 
 // Turns a rotation into a distance, and a moment into a force, so that they can be compared.
