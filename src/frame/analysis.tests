@@ -274,6 +274,35 @@ test "huge reactions to a settlement don't excuse movements that haven't converg
   expect_near(response.moved("C")[..2], [6.9 * give, 12.1 * give])
 }
 
+test "a strut that's nearly rigid along its length isn't bent by the rounding of its load" {
+  var frame = Model { ..beam(1.0, [fixed("A")]), joints: joints_at([(0.0, 0.0), (3.0, 7.0)]) }
+  frame.members[0].ea = each(1e14, 1e17, 1e20)
+  moved = respond(frame, on_joint(JointLoad { joint: "B", fx: 3.0, fy: 7.0 })).moved("B")
+  give = 3.0.hypot(7.0) / frame.members[0].ea
+  expect_near([moved[0] / give, moved[1] / give], [3.0, 7.0])
+}
+
+test "a soft part with no load of its own is never put in the wrong place" {
+  softness = each(1e-32, 1e-30, 1e-28, 1e-24, 1e-20, 1e-40)
+  frame = Model {
+    joints: joints_at([(0.0, 3.0), (0.0, 0.0), (3.0, 1.0)]),
+    members: [
+      member("AB"),
+      Member { ..member("BC"), ea: softness, ei: softness },
+      member("CB", :both),
+    ],
+    supports: [fixed("A"), roller("B")],
+  }
+
+  // Nothing loads BC, so it follows B as one body. If floats can't find that, they have to say so.
+  load = on_joint(JointLoad { joint: "B", fx: -2.0 })
+  response = respond(frame, load) catch Inaccurate(_) { return }
+  [x, y, turn] = response.moved("B") else panic("B turns")
+  for i, wanted in [x - turn, y + 3.0 * turn, turn] {
+    expect (response.moved("C")[i] - wanted).abs() <= 1e-6 * x.abs()
+  }
+}
+
 test "a sloping arch that's only just sound is solved, with its huge movements" {
   rise = each(3e-9, 5e-9, 1e-8, 1e-7)
   frame = two_bars((0.0, 0.0), (0.8 - 0.6 * rise, 0.6 + 0.8 * rise), (1.6, 1.2))
