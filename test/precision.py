@@ -1,7 +1,7 @@
 #!/usr/bin/env python3
 """Compares the built program with the stiffness method in 100-digit arithmetic, on random frames
 whose stiffnesses span 16 powers of ten. Plain floats would lose every digit on these. Where they
-span 42, the program may refuse a frame, but any answer that it gives still has to be right."""
+span more, the program may refuse a frame, but any answer that it gives still has to be right."""
 import decimal, json, os, random, subprocess
 from decimal import Decimal
 
@@ -33,6 +33,23 @@ def draw_model(rng, powers):
             "settlements": [{"joint": "1", "direction": "y", "amount": rng.choice([0, 0.01])}],
         }],
     }
+
+
+def draw_lopsided_model(rng, powers):
+    """The same, with each stiffness at one extreme or the other, and just one joint loaded. So soft
+    parts may carry nothing, and on this grid a load is often exactly along a stiff member."""
+    model = draw_model(rng, 0)
+    spots = rng.sample(range(16), len(model["joints"]))
+    for joint, spot in zip(model["joints"], spots):
+        joint.update(x=spot % 4, y=spot // 4)
+    for member in model["members"]:
+        scale = rng.choice([1, 10.0**powers])
+        member.update(ea=2000 * scale, ei=500 * rng.choice([1, scale, scale]))
+    loads = model["cases"][0]["joint_loads"]
+    for load in loads:
+        load.update(fx=0, fy=0, moment=0)
+    rng.choice(loads[1:]).update(fx=rng.randint(1, 3), fy=rng.randint(-3, 3))
+    return model
 
 
 def member_matrices(model, member):
@@ -91,9 +108,9 @@ def error(found, wanted):
     return max(abs(Decimal(a) - b) for a, b in zip(found, wanted)) / max(map(abs, wanted))
 
 
-def compare(seed, powers, tolerance, may_refuse=False):
+def compare(seed, powers, tolerance, may_refuse=False, draw=draw_model):
     """Returns whether the frame was solved."""
-    model = draw_model(random.Random(seed), powers)
+    model = draw(random.Random(seed), powers)
     run = subprocess.run(
         [os.environ["PROGRAM"], "--json"], input=json.dumps(model), capture_output=True, text=True
     )
@@ -116,3 +133,8 @@ for seed in range(300):
 # Out here an answer may only just pass the program's checks. Those allow a billionth of all the
 # forces together, which is more than a billionth of the largest.
 assert sum(compare(seed, 40, 1e-7, may_refuse=True) for seed in range(2000)) > 1200
+
+# The program's estimate of how far a joint is from its place may be out by a few times.
+for powers in [12, 18, 26, 32, 44]:
+    for seed in range(800):
+        compare(seed, powers, 1e-6, may_refuse=powers > 18, draw=draw_lopsided_model)

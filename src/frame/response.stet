@@ -78,6 +78,11 @@ internal fn Response.new(structure: Structure, loading: Loading, state: State) -
     state.error <= 1e-9 * with_reactions(loading.tally, result.reactions, structure).size()
   }
 
+  // However well the forces balance, the joints have all but reached their place.
+  claim if succeeds {
+    state.drift <= 1e-7 * largest_movement(result.displacements, loading.tally.lever)
+  }
+
   claim if succeeds { result.name == loading.name and result.fits(structure) }
   claim if succeeds {
     result.holds_supports_at(structure, at => state.movements[at].high)
