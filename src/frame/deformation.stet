@@ -58,13 +58,54 @@ internal fn Deformation.row(self, bar: Bar, unknowns: Unknowns) -> Row {
 
 // The forces on a member with no loads along it, given the movement of each freedom.
 internal fn elastic_forces(bar: Bar, structure: Structure, movements: [Wide]) -> EndForces {
-  // These come from the exact coordinates and not the member's rounded direction, so that moving a
-  // stiff part of the frame as one body deforms nothing.
+  var forces = EndForces {}
+  for (way, force) in resistances(bar, Chord(bar, structure), movements) {
+    forces += way.unit_forces(bar.length) * force
+  }
+
+  forces
+}
+
+// Takes those same forces from the ones on each freedom, with 32 digits. Rounded to 16, a stiff
+// member's would point slightly askew, and push on whatever is soft beside it.
+internal fn subtract_elastic_forces(
+  edit forces: [Wide],
+  bar: Bar,
+  structure: Structure,
+  movements: [Wide],
+) {
+  chord = Chord(bar, structure)
+  for (way, force) in resistances(bar, chord, movements) {
+    share = force / bar.length
+    along = share * way.lengthening
+    across = share * (way.start_turn + way.end_turn)
+    fx = chord.run.scaled(along).plus(chord.rise.scaled(across))
+    fy = chord.rise.scaled(along).minus(chord.run.scaled(across))
+    for (joint, sign, turn) in [(bar.start, -1.0, way.start_turn), (bar.end, 1.0, way.end_turn)] {
+      for i, part in [fx.scaled(sign), fy.scaled(sign), chord.square.scaled(share * turn)] {
+        edit total = forces[freedom(joint, Direction.all[i])]
+        total = total.minus(part)
+      }
+    }
+  }
+}
+
+// The line from a member's start to its end, and the square of its length. These come from the
+// exact coordinates and not the member's rounded direction, so that moving a stiff part of the
+// frame as one body deforms nothing.
+data Chord { run: Wide, rise: Wide, square: Wide }
+
+fn Chord.new(bar: Bar, structure: Structure) -> Chord {
   run = Wide.sum(structure.joints[bar.end].x, -structure.joints[bar.start].x)
   rise = Wide.sum(structure.joints[bar.end].y, -structure.joints[bar.start].y)
+  Chord { run, rise, square: run.times(run).plus(rise.times(rise)) }
+}
+
+// Each way that the member deforms, with the force that it takes to deform it so far.
+fn resistances(bar: Bar, chord: Chord, movements: [Wide]) -> List<(Deformation, F64)> {
+  Chord { run, rise, square } = chord
   shift_x = movements[freedom(bar.end, :x)].minus(movements[freedom(bar.start, :x)])
   shift_y = movements[freedom(bar.end, :y)].minus(movements[freedom(bar.start, :y)])
-  square = run.times(run).plus(rise.times(rise))
 
   // These distances are all multiplied by the length, which is divided out after they're combined.
   across = run.times(shift_y).minus(rise.times(shift_x))
@@ -72,14 +113,11 @@ internal fn elastic_forces(bar: Bar, structure: Structure, movements: [Wide]) ->
   start_turn = square.times(movements[freedom(bar.start, :rotation)]).minus(across)
   end_turn = square.times(movements[freedom(bar.end, :rotation)]).minus(across)
 
-  var forces = EndForces {}
-  for way in deformations(bar.hinges) {
+  deformations(bar.hinges).map(way => {
     bending = start_turn.scaled(way.start_turn).plus(end_turn.scaled(way.end_turn))
     amount = lengthening.scaled(way.lengthening).plus(bending).high / bar.length
-    forces += way.unit_forces(bar.length) * (way.stiffness(bar) * amount)
-  }
-
-  forces
+    (way, way.stiffness(bar) * amount)
+  })
 }
 
 fn Deformation.unit_forces(self, length: F64) -> EndForces {

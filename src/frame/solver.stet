@@ -1,8 +1,9 @@
 // The linear stiffness method: finds the movements at which every joint is in equilibrium.
-import ./deformation { deformations, elastic_forces }
+import ./deformation { deformations, elastic_forces, subtract_elastic_forces }
 import ./factor { Factor, Row }
 import ./force { EndForces, Force }
 import ./loading { Loading }
+import ./model { Direction }
 import ./structure { Structure, direction_of, joint_of }
 import ./unknowns { Unknowns }
 import ./wide { Wide }
@@ -47,35 +48,54 @@ internal spec fn Solver.leaves_settled(self, movements: [Wide], loading: Loading
 internal fn Solver.solve(self, structure: Structure, loading: Loading) -> State {
   claim @leaves_settled(result.movements, loading)
 
-  settled = loading.settlements.map(amount => Wide { high: amount })
-  var state = @state_at(settled, structure, loading)
-  @step(edit state, structure, loading)
+  // The loads are gathered at the joints just once, so that no step chases their rounding.
+  locked = @state_at(List.filled(loading.settlements.size, Wide { high: 0.0 }), structure, loading)
+  loads = locked.unbalanced.flat_map(force => {
+    Direction.all.map(direction => Wide { high: force.part(direction) })
+  })
 
-  var least_error = F64.infinity(), least_drift = F64.infinity()
+  var movements = loading.settlements.map(amount => Wide { high: amount })
+  _ = @step(edit movements, loads, structure, loading)
+
+  var least_force = F64.infinity(), least_shift = F64.infinity()
   loop {
-    @step(edit state, structure, loading)
-    if not (state.error < least_error / 2.0 or state.drift < least_drift / 2.0) { return state }
-    least_error = min(least_error, state.error)
-    least_drift = min(least_drift, state.drift)
+    step = @step(edit movements, loads, structure, loading)
+    if not (step.force < least_force / 2.0 or step.shift < least_shift / 2.0) {
+      return State { ..@state_at(movements, structure, loading), drift: step.shift }
+    }
+
+    least_force = min(least_force, step.force)
+    least_shift = min(least_shift, step.shift)
   }
 }
 
-// Moves the joints to take up what's unbalanced.
-fn Solver.step(self, edit state: State, structure: Structure, loading: Loading) {
-  claim if @leaves_settled((old state).movements, loading) {
-    @leaves_settled(state.movements, loading)
+// The largest force that one step took up, and the largest movement that it made.
+data Step { force: F64, shift: F64 }
+
+// Moves the joints to take up the part of the loads that the members don't yet resist.
+fn Solver.step(
+  self,
+  edit movements: List<Wide>,
+  loads: [Wide],
+  structure: Structure,
+  loading: Loading,
+) -> Step {
+  claim if @leaves_settled(old movements, loading) { @leaves_settled(movements, loading) }
+
+  var forces = copy loads
+  for bar in structure.bars {
+    subtract_elastic_forces(edit forces, bar, structure, movements)
   }
 
-  forces = @unknowns.freedoms.map(at => state.unbalanced[joint_of(at)].part(direction_of(at)))
-  var movements = state.movements, largest = 0.0
-  for column, change in @factor.solve(forces) {
+  var step = Step { force: 0.0, shift: 0.0 }
+  for column, change in @factor.solve(@unknowns.freedoms.map(at => forces[at].high)) {
     at = @unknowns.freedoms[column]
     movements[at] = movements[at].plus(Wide { high: change })
-    largest = max(largest, change.abs() * lever_at(at, loading))
+    step.force = max(step.force, forces[at].high.abs() / lever_at(at, loading))
+    step.shift = max(step.shift, change.abs() * lever_at(at, loading))
   }
 
-  state = @state_at(movements, structure, loading)
-  state.drift = largest
+  step
 }
 
 // Turns a rotation into a distance, and a moment into a force, so that they can be compared.
