@@ -21,7 +21,7 @@
 - A direction is named in a mechanism if it moves by more than a ten-millionth of the largest movement. A rotation counts for as far as it swings the longest member that turns with its joint.
 - With several mechanisms, each is the motion that's left when the others' suggested supports are in place. Other choices of support would do as well.
 - A joint that no member reaches is free to move, unless a support holds it in x and y.
-- If one case or combination can't be balanced accurately, the whole analysis fails, and names it. That begins when members' stiffnesses, counting their lengths, are about 20 powers of ten apart. It also fails if the joints are in equilibrium only when measured against the reactions, and the solver's last step still moved them by over a millionth of the largest movement.
+- If one case or combination can't be balanced accurately, the whole analysis fails, and names it. That begins when members' stiffnesses, counting their lengths, are about 20 powers of ten apart. It also fails if, by the solver's estimate, a joint may be out of place by over a ten-millionth of the largest movement.
 - With settlements and no loads, the balance is measured against the reactions plus the force that would move the softest member that far, if it were as long as the frame.
 - Members are joined only at their ends, even where they cross. Two joints may share a position, but a member's two ends may not.
 - A joint has at most one support. Loads and settlements that name the same place add up.

@@ -260,7 +260,7 @@ test "huge reactions to a settlement don't excuse movements that haven't converg
     members: [
       Member { ..member("AB"), ea: 1e32, ei: 1e32 },
       member("AC"),
-      Member { ..member("CA", :both), ea: each(1e33, 1e34, 1e35, 1e36) },
+      Member { ..member("CA", :both), ea: each(1e18, 1e33, 1e34, 1e35, 1e36) },
     ],
     supports: [fixed("A"), roller("B")],
   }
@@ -301,6 +301,19 @@ test "a soft part with no load of its own is never put in the wrong place" {
   for i, wanted in [x - turn, y + 3.0 * turn, turn] {
     expect (response.moved("C")[i] - wanted).abs() <= 1e-6 * x.abs()
   }
+}
+
+test "a frame whose joints don't move isn't refused, though its movements are all rounding" {
+  frame = Model {
+    joints: joints_at([(0.1, 0.0), (3.8, 0.0), (each(7.5, 3.8 + 3.7, 7.500000000000002), 0.0)]),
+    members: [member("AB"), member(each("BC", "CB"))],
+    supports: [fixed("A"), roller("B"), fixed("C")],
+  }
+
+  distributed_loads = frame.members.map(span => DistributedLoad { member: span.name, wy: -1.7 })
+  response = respond(frame, LoadCase { name: "load", distributed_loads })
+  expect_near(response.moved("B"), [0.0, 0.0, 0.0])
+  expect_near(response.held("B"), [0.0, 1.7 * 3.7, 0.0])
 }
 
 test "a sloping arch that's only just sound is solved, with its huge movements" {

@@ -14,7 +14,7 @@ internal type Tally {
   net: Force = Force {},  // with its moment about the pivot
 
   // Sizes, which are added up so that none cancel.
-  pub readonly loads: F64 = 0.0,
+  loads: F64 = 0.0,
   reactions: F64 = 0.0,
   settlements: F64 = 0.0,
 }

@@ -7,9 +7,8 @@ import ./sections { MemberForces }
 import ./solver { State }
 import ./structure { Structure, freedom }
 
-// The share of the largest movement that the solver's last step may still change. Rounding alone
-// comes to a tenth of this, in a frame that's only just sound.
-const most_drift = 1e-6
+// The share of the largest movement by which a joint may still be out of place.
+const most_drift = 1e-7
 
 // The lists are in the order of the model's joints and members.
 pub type Response {
@@ -93,12 +92,11 @@ internal fn Response.new(structure: Structure, loading: Loading, state: State) -
   is_accurate = tally.is_balanced() and state.error <= tolerance * tally.size()
   if not is_accurate { fail Inaccurate { name: loading.name } }
 
-  // A settlement of a very stiff member has huge reactions, beside which the check above would pass
-  // a soft part that's nowhere near its place. So unless the joints are in equilibrium against the
-  // loads alone, they have to have stopped moving.
+  // Beside the forces in a stiff part, the check above would pass a soft part that's nowhere near
+  // its place. So the solver's estimate of that distance is checked too.
   displacements = displacements_in(state, structure)
   reach = largest_movement(displacements, tally.lever)
-  has_converged = state.error <= tolerance * tally.loads or state.drift <= most_drift * reach
+  has_converged = state.drift <= most_drift * reach
   if not has_converged { fail Inaccurate { name: loading.name } }
 
   members = List.filled_by(structure.bars.size, i => {

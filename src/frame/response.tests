@@ -29,18 +29,10 @@ test "a joint that isn't in equilibrium is refused, though the reactions balance
   expect tampered(pull, state => state.error = error) fails Inaccurate { name: "load" }
 }
 
-test "joints that are still moving are refused, unless the loads alone are balanced" {
-  // The tip moves by 0.02, and only the reaction makes up for an error of over 1e-8.
-  (error, drift, is_accepted) = each(
-    (1.1e-8, 1.9e-8, true),
-    (1.1e-8, 2.1e-8, false),
-    (1.1e-8, F64.nan(), false),
-    (0.9e-8, 1.0, true),
-  )
-
-  if is_accepted {
-    expect tampered(pull, state => state = State { ..state, error, drift }) succeeds
-  } else {
-    expect tampered(pull, state => state = State { ..state, error, drift }) fails Inaccurate { .. }
-  }
+test "joints that may be out of place are refused, however well the forces balance" {
+  // The tip moves by 0.02.
+  error = each(0.0, 0.9e-8, 1.1e-8)
+  expect tampered(pull, state => state = State { ..state, error, drift: 1.9e-9 }) succeeds
+  drift = each(2.1e-9, 1.0, F64.nan())
+  expect tampered(pull, state => state = State { ..state, error, drift }) fails Inaccurate { .. }
 }

@@ -1,4 +1,5 @@
 // The linear stiffness method: finds the movements at which every joint is in equilibrium.
+import random
 import ./deformation { deformations, elastic_forces, subtract_elastic_forces }
 import ./factor { Factor, Row }
 import ./force { EndForces, Force }
@@ -9,7 +10,11 @@ import ./unknowns { Unknowns }
 import ./wide { Wide }
 
 // The factored stiffness matrix of a stable frame, which serves for all of its loadings.
-internal type Solver { pub readonly unknowns: Unknowns, factor: Factor }
+internal type Solver {
+  pub readonly unknowns: Unknowns,
+  factor: Factor,
+  spread: F64,  // the greatest stiffness of any member over the least
+}
 
 // The frame in one position.
 internal data State {
@@ -17,22 +22,25 @@ internal data State {
   end_forces: List<EndForces>,  // on each member
   unbalanced: List<Force>,      // on each joint, from its loads and members. A support takes it up
   error: F64,                   // the largest part of that which no support takes up
-  drift: F64 = F64.infinity(),  // the largest movement in the step that led here
+  drift: F64 = F64.infinity(),  // how far a joint may still be from its place
 }
 
 internal fn Solver.new(structure: Structure, take unknowns: Unknowns) -> Solver {
   claim result.unknowns.freedoms == (old unknowns).freedoms
 
-  var rows = List<Row>()
+  var rows = List<Row>(), softest = F64.infinity(), stiffest = 0.0
   for bar in structure.bars {
     for way in deformations(bar.hinges) {
+      stiffness = way.stiffness(bar)
       var row = way.row(bar, unknowns)
-      for edit entry in row.entries { entry.value *= way.stiffness(bar).sqrt() }
+      for edit entry in row.entries { entry.value *= stiffness.sqrt() }
       rows.push(row)
+      softest = min(softest, stiffness)
+      stiffest = max(stiffest, stiffness)
     }
   }
 
-  Solver { factor: Factor(unknowns.freedoms.size, rows), unknowns }
+  Solver { factor: Factor(unknowns.freedoms.size, rows), unknowns, spread: stiffest / softest }
 }
 
 // Whether each freedom that isn't solved for is just where its settlement puts it.
@@ -61,7 +69,10 @@ internal fn Solver.solve(self, structure: Structure, loading: Loading) -> State 
   loop {
     step = @step(edit movements, loads, structure, loading)
     if not (step.force < least_force / 2.0 or step.shift < least_shift / 2.0) {
-      return State { ..@state_at(movements, structure, loading), drift: step.shift }
+      return State {
+        ..@state_at(movements, structure, loading),
+        drift: @drift_after(step, loading),
+      }
     }
 
     least_force = min(least_force, step.force)
@@ -96,6 +107,24 @@ fn Solver.step(
   }
 
   step
+}
+
+// Estimates how far the joints may still be from their place. A short last step isn't enough to
+// go by, since rounding can hide a soft part's distance in two ways.
+fn Solver.drift_after(self, step: Step, loading: Loading) -> F64 {
+  // The step's rounding is like a stray force on every joint, which may move a soft part far.
+  var rng = random.new(1), stray = 0.0
+  forces = @unknowns.freedoms.map(at => {
+    step.force * F64.epsilon() * (2.0 * rng.float() - 1.0) * lever_at(at, loading)
+  })
+
+  for column, change in @factor.solve(forces) {
+    stray = max(stray, change.abs() * lever_at(@unknowns.freedoms[column], loading))
+  }
+
+  // The factor's rounding can make a soft part seem as stiff as the stiffest one's 32nd digit, and
+  // then a step takes it only that share of the way.
+  (step.shift + stray) * max(1.0, @spread * F64.epsilon().powi(2))
 }
 
 // Turns a rotation into a distance, and a moment into a force, so that they can be compared.
