@@ -55,6 +55,15 @@ test "three hinges in a line fold, even if rounding has bent the line" {
     == ["B+x B-y"]
 }
 
+test "three hinges in a line fold, even at a map's coordinates" {
+  (a, b, c) = each(
+    ((500000.43, 5000003.76), (500000.66, 5000003.91), (500000.89, 5000004.06)),
+    ((32500005.94, 5000002.01), (32500006.54, 5000002.83), (32500007.14, 5000003.65)),
+  )
+
+  expect motions(two_bars(a, b, c)) == ["B+x B-y"]
+}
+
 test "a very shallow arch is still sound" {
   expect motions(two_bars((0.0, 0.0), (1.0, 1e-7), (2.0, 0.0))).is_empty()
 }
