@@ -5,7 +5,7 @@
 import random
 import ./analysis { analyze }
 import ./drawn { draw_frame, position }
-import ./model { Direction, Model }
+import ./model { Direction, Joint, Model }
 
 const prime = 2_147_483_647
 
@@ -88,5 +88,26 @@ test "just the joints and directions that can move are named" (seed: u32) {
         .filter(at => count_motions(model, others + [at]) == 0)
       expect mechanism.movements.map(found => variable(found.joint, found.direction)) == moving
     }
+  }
+}
+
+// A frame that has no rollers is just as free once it's stretched, skewed and moved. Here that
+// rounds its coordinates by up to a millionth of a member's length, and so bends its lines.
+test "a frame has as many mechanisms wherever it stands" (seed: u32) {
+  var rng = random.new(seed)
+  for _ in 0..20 {
+    var model = draw_frame(edit rng)
+    for edit support in model.supports { support.holds.extend([:x, :y]) }
+
+    (x, y) = (10.0.pow(9.0 * rng.float()), -(10.0.pow(9.0 * rng.float())))
+    (width, height, skew) = (0.1 + rng.float(), 0.1 + rng.float(), rng.float())
+    joints = model.joints.map(it => Joint {
+      name: it.name,
+      x: x + width * (it.x + skew * it.y),
+      y: y + height * (it.y - skew * it.x),
+    })
+
+    found = if analyze(Model { ..model, joints }) is :unstable(all) { all.size } else { 0 }
+    expect found == count_motions(model, [])
   }
 }
