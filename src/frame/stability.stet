@@ -4,11 +4,12 @@
 // that a very soft member can't be mistaken for a missing one.
 import math
 import random
+import ./bodies { body_sizes }
 import ./deformation { deformations }
 import ./factor { Entry, Factor, Row }
 import ./loading { Loading }
 import ./model { Direction }
-import ./structure { Structure, direction_of, joint_of }
+import ./structure { Bar, Structure, direction_of, joint_of }
 import ./unknowns { Unknowns }
 
 // A motion is free if it deforms the members by less than this share of its own size. That's far
@@ -97,19 +98,34 @@ internal spec fn Mechanism.is_spin_of(self, joint: Str) -> Bool {
 // joint's longest member, so that the entries are near 1 in any units.
 fn geometry_rows(structure: Structure, unknowns: Unknowns) -> List<Row> {
   reaches = structure.rigid_reaches()
-  var rows =
-    structure.bars.flat_map(bar => { deformations(bar.hinges).map(way => way.row(bar, unknowns)) })
-
-  for edit row in rows {
-    for edit entry in row.entries {
-      at = unknowns.freedoms[entry.column]
-      if direction_of(at) is :rotation {
-        entry.value /= reaches[joint_of(at)] else panic("an unknown rotation turns a member")
+  sizes = body_sizes(structure)
+  var rows = List<Row>()
+  for i, bar in structure.bars {
+    weight = certainty(bar, sizes[i], structure)
+    for way in deformations(bar.hinges) {
+      var row = way.row(bar, unknowns)
+      for edit entry in row.entries {
+        entry.value *= weight
+        at = unknowns.freedoms[entry.column]
+        if direction_of(at) is :rotation {
+          entry.value /= reaches[joint_of(at)] else panic("an unknown rotation turns a member")
+        }
       }
+
+      rows.push(row)
     }
   }
 
   rows
+}
+
+// How much a member's deformation counts for, which is 1 unless it's far from the origin. There the
+// rounding of coordinates can put a small body out of line by more than `slack`, and this scales
+// what that causes back to within it.
+fn certainty(bar: Bar, body_size: F64, structure: Structure) -> F64 {
+  (start, end) = (structure.joints[bar.start], structure.joints[bar.end])
+  farthest = max(max(start.x.abs(), start.y.abs()), max(end.x.abs(), end.y.abs()))
+  min(1.0, slack * body_size / (4.0 * F64.epsilon() * farthest))
 }
 
 // Filters a random motion down to its free part, or returns none if it has none.

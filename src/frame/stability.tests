@@ -64,6 +64,19 @@ test "three hinges in a line fold, even at a map's coordinates" {
   expect motions(two_bars(a, b, c)) == ["B+x B-y"]
 }
 
+fn on_a_map(take model: Model) -> Model {
+  for edit joint in model.joints {
+    joint = Joint { ..joint, x: joint.x + 32500000.43, y: joint.y + 5000003.76 }
+  }
+
+  model
+}
+
+test "at a map's coordinates, a shallow arch and a beam in tiny pieces are still sound" {
+  expect motions(on_a_map(two_bars((0.0, 0.0), (1.0, 1e-7), (2.0, 0.0)))).is_empty()
+  expect motions(on_a_map(divided_beam(3.0, 3000, [fixed("0")]))).is_empty()
+}
+
 test "a very shallow arch is still sound" {
   expect motions(two_bars((0.0, 0.0), (1.0, 1e-7), (2.0, 0.0))).is_empty()
 }
