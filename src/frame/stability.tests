@@ -107,8 +107,9 @@ test "a joint's turning counts for as far as it swings its longest member" {
 }
 
 test "a sound part that's very soft isn't named with the mechanism that hangs from it" {
-  var model = two_bars((0.0, 0.0), (1.0, 1e-7), (2.0, 0.0))
-  model.joints = joints_at([(0.0, 0.0), (1.0, 1e-7), (2.0, 0.0), (4.0, 1.0)])
+  rise = each(1e-7, 5e-9, 2e-9)
+  var model = two_bars((0.0, 0.0), (1.0, rise), (2.0, 0.0))
+  model.joints = joints_at([(0.0, 0.0), (1.0, rise), (2.0, 0.0), (4.0, 1.0)])
   model.members.push(member("BD", :both))
   expect motions(model) == ["D+x D-y"]
 }
