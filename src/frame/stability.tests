@@ -1,3 +1,4 @@
+import random
 import ./model { Joint, Model, Support }
 import ./samples { beam, divided_beam, fixed, joints_at, member, pin, portal, roller, two_bars }
 
@@ -110,6 +111,25 @@ test "a sound part that's very soft isn't named with the mechanism that hangs fr
   rise = each(1e-7, 5e-9, 2e-9)
   var model = two_bars((0.0, 0.0), (1.0, rise), (2.0, 0.0))
   model.joints = joints_at([(0.0, 0.0), (1.0, rise), (2.0, 0.0), (4.0, 1.0)])
+  model.members.push(member("BD", :both))
+  expect motions(model) == ["D+x D-y"]
+}
+
+test "a loose bar on any sound arch names just its own tip" (seed: u32) {
+  var rng = random.new(seed)
+
+  // An arch on a slope, which is anything from ordinary to barely sound.
+  rise = 10.0.pow(-8.7 * rng.float().sqrt())
+  slope = 6.0 * rng.float()
+  swing = 0.1 + 1.3 * rng.float()
+  (cos, sin) = (slope.cos(), slope.sin())
+  a = (-cos, -sin)
+  b = (-rise * sin, rise * cos)
+  c = (cos, sin)
+  var model = two_bars(a, b, c)
+  expect motions(model).is_empty()
+
+  model.joints = joints_at([a, b, c, (b.0 + 3.0 * swing.cos(), b.1 + 3.0 * swing.sin())])
   model.members.push(member("BD", :both))
   expect motions(model) == ["D+x D-y"]
 }
