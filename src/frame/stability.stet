@@ -146,11 +146,13 @@ fn free_motion(factor: Factor, take motion: List<F64>) -> List<F64>? {
 
 fn norm(values: [F64]) -> F64 { math.dot(values, values).sqrt() }
 
-// Returns the free motion in which one prop moves by 1 and the others stay put. The later passes
-// take out what damping and rounding left in the first.
+// Returns the free motion in which one prop moves by 1 and the others stay put.
+//
+// Damping leaves some movement in the sound parts, and each later pass takes out at least half of
+// it. So they go on until it's far too small to be named, or only rounding is left.
 fn push_prop(factor: Factor, rows: [Row], column: Size, size: Size) -> List<F64> {
-  var motion = List.filled(size, 0.0)
-  for _ in 0..3 {
+  var motion = List.filled(size, 0.0), last_step = F64.infinity()
+  loop {
     var push = List.filled(size, 0.0)
     push[column] = 1.0
     for row in rows {
@@ -158,10 +160,13 @@ fn push_prop(factor: Factor, rows: [Row], column: Size, size: Size) -> List<F64>
       for entry in row.entries { push[entry.column] -= entry.value * resistance }
     }
 
-    for i, change in factor.solve(push) { motion[i] += change }
-  }
+    changes = factor.solve(push)
+    for i, change in changes { motion[i] += change }
 
-  motion
+    step = norm(changes)
+    if not (least_movement / 100.0 < step < 0.75 * last_step) { return motion }
+    last_step = step
+  }
 }
 
 fn movements_in(motion: [F64], structure: Structure, unknowns: Unknowns) -> List<Movement> {
