@@ -211,7 +211,8 @@ test "a spinning joint is named along with the frame's other mechanisms" {
 }
 
 test "moments that cancel on one hinged joint don't spin it" {
-  joint_loads = [JointLoad { joint: "B", moment: 2.0 }, JointLoad { joint: "B", moment: -2.0 }]
+  moments: List<F64> = each([2.0, -2.0], [0.1, 0.2, -0.3])
+  joint_loads = moments.map(moment => JointLoad { joint: "B", moment })
   expect respond(truss(), LoadCase { name: "load", joint_loads }).moved("B") == [0.0, 0.0]
 }
 
