@@ -216,6 +216,19 @@ test "moments that cancel on one hinged joint don't spin it" {
   expect respond(truss(), LoadCase { name: "load", joint_loads }).moved("B") == [0.0, 0.0]
 }
 
+type Cent = Int where -1 <= it <= 1
+
+test "a hinged joint spins just when its moments, as they're written, don't cancel" (
+  cents: List<i16>,
+  left_over: Cent,
+) {
+  all = cents.map(amount => Int(amount)) + [left_over - cents.sum(amount => Int(amount))]
+  joint_loads = all.map(amount => JointLoad { joint: "B", moment: F64(amount) / 100.0 })
+  combinations = [Combination { name: "more", factors: Map.of_pairs([("load", 1.35)]) }]
+  model = Model { ..truss(), cases: [LoadCase { name: "load", joint_loads }], combinations }
+  expect (analyze(model) is :solved(_)) == (left_over == 0)
+}
+
 test "a beam that's 1e18 times as stiff as its columns acts as a rigid one" {
   var frame = portal([fixed("A"), fixed("D")])
   for edit member in frame.members { member.ea = ea * 1e18 }

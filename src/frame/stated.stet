@@ -32,7 +32,12 @@ internal spec fn is_rigid_at(members: [Member], joint: Str) -> Bool {
 internal spec fn spins(model: Model, joint: Str) -> Bool {
   not is_rigid_at(model.members, joint)
     and not is_held_by(model.supports, joint, :rotation)
-    and any case in model.cases { moment_on(0.0, case.joint_loads, 1.0, joint) != 0.0 }
+    and any case in model.cases { has_net_moment(case.joint_loads, joint) }
+}
+
+// Whether the moments on this joint add up to more than rounding can leave of ones that cancel.
+internal spec fn has_net_moment(loads: [JointLoad], joint: Str) -> Bool {
+  moment_on(0.0, loads, 1.0, joint).abs() > 1e-13 * moment_sizes_on(0.0, loads, 1.0, joint)
 }
 
 // Adds to `start` the moment of each load that's on this joint, times the factor.
@@ -40,6 +45,13 @@ internal spec fn moment_on(start: F64, loads: [JointLoad], factor: F64, joint: S
   last = loads.last() else return start
   before = moment_on(start, loads[..loads.size - 1], factor, joint)
   if last.joint == joint { before + last.moment * factor } else { before }
+}
+
+// The same, without their signs.
+internal spec fn moment_sizes_on(start: F64, loads: [JointLoad], factor: F64, joint: Str) -> F64 {
+  last = loads.last() else return start
+  before = moment_sizes_on(start, loads[..loads.size - 1], factor, joint)
+  if last.joint == joint { before + (last.moment * factor).abs() } else { before }
 }
 
 // How far a place settles in a case.
