@@ -20,6 +20,7 @@
 - A motion counts as free if it deforms the members by less than a billionth of its own size. So hinges that are in line to nine digits fold, and a member that's a billionth as long as its neighbors, or a beam cut into more than about 50,000 pieces, is called unstable. Hinges that are in line to fewer digits make a sound but very soft frame, whose huge movements are reported. Far from the origin, hinges also fold if they're in line to 15 digits of their coordinates.
 - A direction is named in a mechanism if it moves by more than a ten-millionth of the largest movement. A rotation counts for as far as it swings the longest member that turns with its joint.
 - With several mechanisms, each is the motion that's left when the others' suggested supports are in place. Other choices of support would do as well.
+- A case's moments on a fully hinged joint cancel if they add up to no more than 1e-13 of their sizes.
 - A joint that no member reaches is free to move, unless a support holds it in x and y.
 - If one case or combination can't be balanced accurately, the whole analysis fails, and names it. That begins when members' stiffnesses, counting their lengths, are about 20 powers of ten apart. It also fails if, by the solver's estimate, a joint may be out of place by over a ten-millionth of the largest movement.
 - With settlements and no loads, the balance is measured against the reactions plus the force that would move the softest member that far, if it were as long as the frame.

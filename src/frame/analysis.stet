@@ -12,8 +12,8 @@ import ./response { Response }
 import ./solver { Solver }
 import ./stability { Mechanism, find_mechanisms, is_spun, spinning_joints }
 import ./stated {
-  moment_on, names_only_cases, settles_only_supports, settled_by_factors, settled_in_case,
-  settled_in_combination, spins,
+  moment_on, moment_sizes_on, names_only_cases, settles_only_supports, settled_by_factors,
+  settled_in_case, settled_in_combination, spins,
 }
 import ./structure { Structure }
 import ./unknowns { Unknowns }

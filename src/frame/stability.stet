@@ -58,6 +58,7 @@ internal fn find_mechanisms(structure: Structure, unknowns: Unknowns) -> List<Me
 // resist that, so the joint spins.
 internal fn spinning_joints(structure: Structure, cases: [Loading]) -> List<Mechanism> {
   proved require every case in cases { case.on_joints.size == structure.joints.size }
+  proved require every case in cases { case.moment_sizes.size == structure.joints.size }
   claim every at, joint in structure.joints {
     not is_spun(structure, cases, at) or any spin in result { spin.is_spin_of(joint.name) }
   }
@@ -70,7 +71,7 @@ internal fn spinning_joints(structure: Structure, cases: [Loading]) -> List<Mech
 
   var spins = List<Mechanism>()
   for at, has_rotation in structure.has_rotations() {
-    if has_rotation or cases.all(case => case.on_joints[at].moment == 0.0) { continue }
+    if has_rotation or not cases.any(case => case.has_net_moment(at)) { continue }
     joint = structure.joints[at].name
     spins.push(Mechanism {
       movements: [Movement { joint, direction: :rotation, is_positive: true }],
@@ -82,7 +83,7 @@ internal fn spinning_joints(structure: Structure, cases: [Loading]) -> List<Mech
 }
 
 internal spec fn is_spun(structure: Structure, cases: [Loading], joint: Size) -> Bool {
-  not structure.can_take_moment(joint) and any case in cases { case.on_joints[joint].moment != 0.0 }
+  not structure.can_take_moment(joint) and any case in cases { case.has_net_moment(joint) }
 }
 
 // Whether this names the joint's rotation and nothing else.
