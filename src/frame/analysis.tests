@@ -268,6 +268,13 @@ test "numbers that floats can't handle are refused, and not answered wrongly" {
   expect respond(frame, on_joint(JointLoad { joint: "B", fx: 1.0 })) fails Inaccurate { .. }
 }
 
+test "settlements that overflow are refused, even where there's no member to feel them" {
+  lone = Model { joints: joints_at([(2.0, 3.0)]), members: [], supports: [fixed("A")] }
+  sinking = Settlement { joint: "A", direction: each(Direction.all), amount: -1e308 }
+  case = LoadCase { ..on_joint(JointLoad { joint: "A", fx: 1.0 }), settlements: [sinking, sinking] }
+  expect respond(lone, case) fails Inaccurate { .. }
+}
+
 test "huge reactions to a settlement don't excuse movements that haven't converged" {
   frame = Model {
     joints: joints_at([(0.0, 0.0), (4.0, 0.0), (-12.1, 6.9)]),
