@@ -77,9 +77,10 @@ internal fn Response.new(structure: Structure, loading: Loading, state: State) -
     state.error <= 1e-9 * with_reactions(loading.tally, result.reactions, structure).size()
   }
 
-  // However well the forces balance, the joints have all but reached their place.
+  // However well the forces balance, the joints have all but reached their place, which is finite.
   claim if succeeds {
-    state.drift <= 1e-7 * largest_movement(result.displacements, loading.tally.lever)
+    largest = largest_movement(result.displacements, loading.tally.lever)
+    largest.is_finite() and state.drift <= 1e-7 * largest
   }
 
   claim if succeeds { result.name == loading.name and result.fits(structure) }
