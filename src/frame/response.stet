@@ -97,7 +97,7 @@ internal fn Response.new(structure: Structure, loading: Loading, state: State) -
   // its place. So the solver's estimate of that distance is checked too.
   displacements = displacements_in(state, structure)
   reach = largest_movement(displacements, tally.lever)
-  has_converged = state.drift <= most_drift * reach
+  has_converged = reach.is_finite() and state.drift <= most_drift * reach
   if not has_converged { fail Inaccurate { name: loading.name } }
 
   members = List.filled_by(structure.bars.size, i => {
