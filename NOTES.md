@@ -4,6 +4,11 @@
 
 - **Does a combination scale a settlement?** The spec doesn't say where a settlement belongs. Here it is part of a load case, so it's scaled like any load, and is left out of a combination that doesn't name its case.
 - **What if a moment is applied to a joint where every member is hinged?** Nothing can resist it, unless a support holds that joint's rotation. Here the frame is then unstable, with that joint's rotation named, and every case's results are withheld.
+- **Should the tables show a real value as 0, beside a huge one?** They do, under 1e-13 of the case's total force or largest movement. Settle one end of a fixed member whose `ei` is 1e20, and a moment of 40 in the beam beside it reads 0, though `--json` has it. The alternative is to print every value, with rounding noise where zeros belong.
+- **Should a sliver of a member be a mistake in the model?** Here it can make a sound frame unstable, as one that's 1e-7 long does at the foot of a mast of 100 members that are each 1 long. The alternative is to refuse it by name.
+- **Should a joint that barely moves be named in a mechanism?** Here it isn't, under a ten-millionth of the largest movement. So in a chain of ten hinged spans that each pass on a tenth of their movement, the last few aren't named. The alternative risks naming joints that only rounding moves.
+- **Should one inaccurate case withhold the others?** Here it does. The alternative is to report the rest, and mark that one.
+- **Should other projects be able to `stet add` the library?** They can't, since this project is a program, and so they have to copy src/frame. The alternative is to make it a package, with the command in a subfolder.
 
 ## Rules that must always hold
 
@@ -17,12 +22,13 @@
 
 ## Other rules
 
-- A motion counts as free if it deforms the members by less than a billionth of its own size. So hinges that are in line to nine digits fold, and a member that's a billionth as long as its neighbors, or a beam cut into more than about 50,000 pieces, is called unstable. Hinges that are in line to fewer digits make a sound but very soft frame, whose huge movements are reported. Far from the origin, hinges also fold if they're in line to 15 digits of their coordinates.
+- A motion counts as free if it deforms the members by less than a billionth of its own size. So hinges that are in line to nine digits fold, and a member that's a billionth as long as its neighbors (or longer, if it carries many joints), or a beam cut into more than about 50,000 pieces, is called unstable. Hinges that are in line to fewer digits make a sound but very soft frame, whose huge movements are reported. Far from the origin, hinges also fold if they're in line to 15 digits of their coordinates.
 - A direction is named in a mechanism if it moves by more than a ten-millionth of the largest movement. A rotation counts for as far as it swings the longest member that turns with its joint.
 - With several mechanisms, each is the motion that's left when the others' suggested supports are in place. Other choices of support would do as well.
 - A case's moments on a fully hinged joint cancel if they add up to no more than 1e-13 of their sizes.
 - A joint that no member reaches is free to move, unless a support holds it in x and y.
-- If one case or combination can't be balanced accurately, the whole analysis fails, and names it. That begins when members' stiffnesses, counting their lengths, are about 20 powers of ten apart. It also fails if, by the solver's estimate, a joint may be out of place by over a ten-millionth of the largest movement.
+- If one case or combination can't be balanced accurately, the whole analysis fails, and names it. That begins when members' stiffnesses, counting their lengths, are about 20 powers of ten apart, or when a frame follows a settlement freely and its only loads are some 20 powers of ten below the force that would resist it. It also fails if, by the solver's estimate, a joint may be out of place by over a ten-millionth of the largest movement.
+- Coordinates and loads are rounded to 16 digits, and the movements include what that rounding causes. It shows only where nearly rigid members leave almost no movement.
 - With settlements and no loads, the balance is measured against the reactions plus the force that would move the softest member that far, if it were as long as the frame.
 - Members are joined only at their ends, even where they cross. Two joints may share a position, but a member's two ends may not.
 - A joint has at most one support. Loads and settlements that name the same place add up.
