@@ -1,8 +1,8 @@
 import random
 import ./frame/analysis { analyze }
 import ./frame/drawn { draw_case, draw_frame }
-import ./frame/model { Combination, JointLoad, LoadCase, Model }
-import ./frame/samples { beam, fixed }
+import ./frame/model { Combination, JointLoad, LoadCase, Model, Settlement, Support }
+import ./frame/samples { beam, fixed, pin, steel_frame }
 import ./frame/stability { Movement, Restraint }
 
 fn mechanism(joint: Str, is_positive: Bool) -> Mechanism {
@@ -71,6 +71,57 @@ test "a stretch is shown down to 1e-13 of the total force and the largest moveme
 
   expect cantilever_rows(1e-12, 5.0)
     == ["A 0 0 0", "B 0 5e-06 7.5e-09", "A 0 -5 -5000", "AB 0 0 -5 5000", "AB 1000 0 -5 0"]
+}
+
+fn rows_under(
+  frame: Model,
+  joint_loads: [JointLoad],
+  settlements: [Settlement] = [],
+) -> List<Text> {
+  cases = [LoadCase { name: "load", joint_loads, settlements }]
+  printed_rows(analyze(Model { ..frame, cases })).map(cells => cells.join(" "))
+}
+
+fn weight(joint: Str) -> JointLoad { JointLoad { joint, fy: -10.0 } }
+fn sinking(joint: Str) -> Settlement { Settlement { joint, direction: :y, amount: -0.01 } }
+
+// Two level spans of 4, of which AB has this stiffness in bending.
+fn two_spans(ei: F64, supports: [Support]) -> Model {
+  var frame = steel_frame([(0.0, 0.0), (4.0, 0.0), (8.0, 0.0)], ["AB", "BC"], supports)
+  frame.members[0].ei = ei
+  frame
+}
+
+test "a cantilever's forces are shown beside a rigid member that settles" {
+  frame = two_spans(each(1e20, 1e60), [fixed("A"), fixed("B")])
+  expect rows_under(frame, [weight("C")], [sinking("A")]).last_items(2)
+    == ["BC 0 0 10 -40", "BC 4 0 10 0"]
+}
+
+test "a settlement's ordinary forces are shown beside its huge ones" {
+  frame = two_spans(1e20, [fixed("A"), fixed("B"), fixed("C")])
+  expect rows_under(frame, [], [sinking("B")])[3..] == [
+    "A 0 1.875e+17 3.75e+17",
+    "B 0 -1.875e+17 3.75e+17",
+    "C 0 18.75 -37.5",
+    "AB 0 0 1.875e+17 -3.75e+17",
+    "AB 4 0 1.875e+17 3.75e+17",
+    "BC 0 0 -18.75 37.5",
+    "BC 4 0 -18.75 -37.5",
+  ]
+}
+
+test "an ordinary movement is shown beside a huge one" {
+  expect rows_under(two_spans(1e-10, [fixed("B")]), [weight("A"), weight("C")])[..3]
+    == ["A 0 -2.13333e+12 8e+11", "B 0 0 0", "C 0 -0.0213333 -0.008"]
+}
+
+test "a gable has clean zeros at its ridge and its pins" {
+  points = [(0.0, 0.0), (0.0, 4.0), (3.0, 5.0), (6.0, 4.0), (6.0, 0.0)]
+  gable = steel_frame(points, ["AB", "BC", "CD", "ED"], [pin("A"), pin("E")])
+  rows = rows_under(gable, [weight("C")])
+  expect rows[2] == "C 0 -0.00190735 0"
+  expect rows[7].starts_with("AB 0 ") and rows[7].ends_with(" 0")
 }
 
 // A row's name, and its numbers. A hinged joint's rotation is none.

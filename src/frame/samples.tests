@@ -18,6 +18,15 @@ pub fn member(name: Str, hinges: Hinges = :neither) -> Member {
   Member { name, start: name[..1], end: name[1..], ea, ei, hinges }
 }
 
+// Joints at these points, and members with stiffnesses like those of steel in kN and m.
+pub fn steel_frame(points: [(F64, F64)], members: [Str], supports: [Support]) -> Model {
+  Model {
+    joints: joints_at(points),
+    members: members.map(name => Member { ..member(name), ea: 1e6, ei: 1e4 }),
+    supports,
+  }
+}
+
 pub fn fixed(joint: Str) -> Support { Support { joint, holds: [:x, :y, :rotation] } }
 pub fn pin(joint: Str) -> Support { Support { joint, holds: [:x, :y] } }
 pub fn roller(joint: Str) -> Support { Support { joint, holds: [:y] } }
