@@ -1,8 +1,10 @@
-import random
+import random { Rng }
 import ./frame/analysis { analyze }
-import ./frame/drawn { draw_case, draw_frame }
-import ./frame/model { Combination, JointLoad, LoadCase, Model, Settlement, Support }
-import ./frame/samples { beam, fixed, pin, steel_frame }
+import ./frame/drawn { draw_case, draw_frame, position }
+import ./frame/model {
+  Combination, Joint, JointLoad, LoadCase, Member, Model, PointLoad, Settlement, Support,
+}
+import ./frame/samples { beam, fixed, pin, roller, steel_frame }
 import ./frame/stability { Movement, Restraint }
 
 fn mechanism(joint: Str, is_positive: Bool) -> Mechanism {
@@ -122,6 +124,126 @@ test "a gable has clean zeros at its ridge and its pins" {
   rows = rows_under(gable, [weight("C")])
   expect rows[2] == "C 0 -0.00190735 0"
   expect rows[7].starts_with("AB 0 ") and rows[7].ends_with(" 0")
+}
+
+test "a truss's idle web has clean zeros, though rounding has bent its rafter" {
+  points = [(0.1, 0.0), (1.2, 0.7), (3.4, 2.1), (6.7, 0.0), (2.3, 0.0)]
+  members = ["AB", "BC", "CD", "AE", "ED", "EC", "BE"]
+  var truss = steel_frame(points, members, [pin("A"), roller("D")])
+  for edit member in truss.members { member.hinges = :both }
+  expect rows_under(truss, [weight("C")]).last_items(2) == ["BE 0 0 0 0", "BE 1.30384 0 0 0"]
+}
+
+test "supports that settle in a line leave clean zeros" {
+  frame = two_spans(1e4, [pin("A"), roller("B"), roller("C")])
+  settlements = [("A", 0.01), ("B", 0.02), ("C", 0.03)].map(((joint, amount)) => {
+    Settlement { joint, direction: :y, amount }
+  })
+
+  expect rows_under(frame, [], settlements)[3..].all(line => line.ends_with(" 0 0 0"))
+}
+
+test "loads and settlements that cancel as decimals leave clean zeros" {
+  amounts = [0.1, 0.2, -0.3]
+  loads = [JointLoad { joint: "C", fx: 1e4 }] + amounts.map(fy => JointLoad { joint: "C", fy })
+  settlements = amounts.map(amount => Settlement { joint: "A", direction: :y, amount })
+  expect rows_under(two_spans(1e4, [fixed("A"), fixed("B")]), loads, settlements)[..5]
+    == ["A 0 0 0", "B 0 0 0", "C 0.04 0 0", "A 0 0 0", "B -10000 0 0"]
+}
+
+test "a load along a sloping member leaves clean zeros across it" {
+  var frame = steel_frame([(0.0, 0.0), (3.0, 4.0)], ["AB"], [fixed("A"), fixed("B")])
+  point_loads = [PointLoad { member: "AB", at: 2.0, fx: 3.0, fy: 4.0 }]
+  frame.cases = [LoadCase { name: "load", point_loads }]
+  expect printed_rows(analyze(frame))[4..].all(cells => cells[3..] == ["0", "0"])
+}
+
+test "a rigid member's real forces are shown when it settles as one body" {
+  frame = two_spans(each(1e20, 1e32), [fixed("A")])
+  expect rows_under(frame, [weight("B")], [sinking("A")])[4..6] == ["AB 0 0 10 -40", "AB 4 0 10 0"]
+}
+
+// A sound frame with one case, whose joint 0 is fixed.
+fn draw_loaded_frame(edit rng: Rng) -> Model {
+  loop {
+    var model = draw_frame(edit rng)
+    model.supports = [fixed("0")] + model.supports.filter(support => support.joint != "0")
+    if analyze(model) is :unstable(_) { continue }
+    model.cases = [draw_case("load", model, edit rng)]
+    return model
+  }
+}
+
+// One of its joints that can take a moment.
+fn draw_rigid_joint(model: Model, edit rng: Rng) -> Joint {
+  names = model.members.filter(member => not member.hinges.at_start).map(member => member.start)
+  model.joints[position(rng.choice(names) else "0")]
+}
+
+// Adds a joint at an offset from another, and a member between them. Both get this name.
+fn Model.add_arm(edit self, name: Str, root: Joint, offset: (F64, F64), ea: F64, ei: F64) {
+  @joints.push(Joint { name, x: root.x + offset.0, y: root.y + offset.1 })
+  @members.push(Member { name, start: root.name, end: name, ea, ei })
+}
+
+// Compares the rows of the drawn joints and members, whose names are numbers.
+fn expect_same_drawn_rows(model: Model, reference: Model) {
+  found = printed_rows(analyze(model)).filter(cells => cells[0].to_int() is not none)
+  wanted = printed_rows(analyze(reference)).filter(cells => cells[0].to_int() is not none)
+  expect found.size == wanted.size
+  for i, cells in wanted {
+    for k, cell in cells {
+      value = cell.to_float() else continue
+      shown = found[i][k].to_float() else panic("it's not a number")
+      expect (shown - value).abs() <= 1.1e-5 * value.abs() + 1e-8
+    }
+  }
+}
+
+// An arm passes its load on to the frame, however far it bends.
+test "an arm's huge movement changes nothing that's shown of the frame it hangs from" (seed: u32) {
+  var rng = random.new(seed), model = draw_loaded_frame(edit rng)
+  root = draw_rigid_joint(model, edit rng)
+  model.add_arm("arm", root, (1.0 + rng.float(), F64(rng.between(-2, 2))), 1e3, 1e2)
+  model.cases[0].joint_loads.push(weight("arm"))
+
+  var soft = copy model
+  soft.members[soft.members.size - 1].ei = 10.0.pow(-10.0 - 4.0 * rng.float())
+  expect_same_drawn_rows(soft, model)
+}
+
+// Two rigid props take the place of joint 0's support. Settling alike toward it, they only squeeze
+// each other.
+test "huge forces in its props change nothing that's shown of the frame they hold" (seed: u32) {
+  var rng = random.new(seed), model = draw_loaded_frame(edit rng)
+  model.supports = model.supports[1..] + [fixed("left"), fixed("right")]
+  model.cases[0].settlements.retain(settlement => settlement.joint != "0")
+  stiffness = 10.0.pow(16.0 + 8.0 * rng.float())
+  (run, rise) = (F64(rng.between(1, 3)), F64(rng.between(-2, 2)))
+  for (name, side) in [("left", -1.0), ("right", 1.0)] {
+    model.add_arm(name, model.joints[0], (side * run, side * rise), stiffness, stiffness)
+  }
+
+  var squeezed = copy model
+  for (joint, share) in [("left", 0.01), ("right", -0.01)] {
+    squeezed.cases[0].settlements.push(Settlement { joint, direction: :x, amount: share * run })
+    squeezed.cases[0].settlements.push(Settlement { joint, direction: :y, amount: share * rise })
+  }
+
+  expect_same_drawn_rows(squeezed, model)
+}
+
+test "an overhang with no load on it has clean zeros, on any frame" (seed: u32) {
+  var rng = random.new(seed), model = draw_loaded_frame(edit rng)
+  var root = draw_rigid_joint(model, edit rng)
+  for name in ["inner", "outer"] {
+    model.add_arm(name, root, (1.0 + rng.float(), F64(rng.between(-2, 2))), 1e3, 1e2)
+    root = model.joints[model.joints.size - 1]
+  }
+
+  for cells in printed_rows(analyze(model), 2).last_items(6) {
+    expect cells[2..] == ["0", "0", "0"]
+  }
 }
 
 // A row's name, and its numbers. A hinged joint's rotation is none.
