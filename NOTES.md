@@ -4,7 +4,6 @@
 
 - **Does a combination scale a settlement?** The spec doesn't say where a settlement belongs. Here it is part of a load case, so it's scaled like any load, and is left out of a combination that doesn't name its case.
 - **What if a moment is applied to a joint where every member is hinged?** Nothing can resist it, unless a support holds that joint's rotation. Here the frame is then unstable, with that joint's rotation named, and every case's results are withheld.
-- **Should the tables show a real value as 0, beside a huge one?** They do, under 1e-13 of the case's total force or largest movement. Settle one end of a fixed member whose `ei` is 1e20, and a moment of 40 in the beam beside it reads 0, though `--json` has it. The alternative is to print every value, with rounding noise where zeros belong.
 - **Should a sliver of a member be a mistake in the model?** Here it can make a sound frame unstable, as one that's 1e-7 long does at the foot of a mast of 100 members that are each 1 long. The alternative is to refuse it by name.
 - **Should a joint that barely moves be named in a mechanism?** Here it isn't, under a ten-millionth of the largest movement. So in a chain of ten hinged spans that each pass on a tenth of their movement, the last few aren't named. The alternative risks naming joints that only rounding moves.
 - **Should one inaccurate case withhold the others?** Here it does. The alternative is to report the rest, and mark that one.
@@ -19,6 +18,7 @@
 5. Movements and forces are those of the linear stiffness method, and a settled support moves by just the amount that I stated.
 6. A combination's results are its cases' results, scaled and added.
 7. A mistake in my model is pointed out. No load is ever silently dropped.
+8. A huge value in one part of my frame doesn't make the tables show an ordinary one elsewhere as 0.
 
 ## Other rules
 
@@ -35,4 +35,4 @@
 - Names can't be blank or repeated, and a case and a combination can't share one. An unknown field in a model file is an error.
 - A distance within a billionth of a member's length from its end counts as that end.
 - A point load on a member's very end acts on the member, inside any hinge there.
-- The tables have six digits, and show 0 for a value under 1e-13 of its case's total force or largest movement. The library and the JSON round nothing.
+- The tables have six digits. The library and the JSON round nothing.

@@ -47,28 +47,39 @@ table motion_words(direction: Direction, is_positive: Bool) -> Str {
 }
 
 fn response_text(kind: Str, response: Response, divisions: Int) -> Text {
-  noise = response.noise
-  movements = response.displacements.map(moved => row([
-    moved.joint,
-    number(moved.x, noise.distance),
-    number(moved.y, noise.distance),
-    moved.rotation.map(rotation => number(rotation, noise.rotation)) else "hinged",
-  ]))
+  movements = List.filled_by(response.displacements.size, i => {
+    (moved, noise) = (response.displacements[i], response.noise.displacements[i])
+    row([
+      moved.joint,
+      number(moved.x, noise.x),
+      number(moved.y, noise.y),
+      moved.rotation.map(rotation => number(rotation, noise.rotation)) else "hinged",
+    ])
+  })
 
-  reactions = response.reactions.map(reaction => row([
-    reaction.joint,
-    number(reaction.fx, noise.force),
-    number(reaction.fy, noise.force),
-    number(reaction.moment, noise.moment),
-  ]))
+  reactions = List.filled_by(response.reactions.size, i => {
+    (reaction, noise) = (response.reactions[i], response.noise.reactions[i])
+    row([
+      reaction.joint,
+      number(reaction.fx, noise.fx),
+      number(reaction.fy, noise.fy),
+      number(reaction.moment, noise.moment),
+    ])
+  })
 
-  forces = response.members.flat_map(member => member.sections(divisions).map(section => row([
-    member.name,
-    number(section.at, 0.0),
-    number(section.axial, noise.force),
-    number(section.shear, noise.force),
-    number(section.moment, noise.moment),
-  ])))
+  var forces = List<List<Text>>()
+  for i, member in response.members {
+    noise = response.noise.members[i]
+    for section in member.sections(divisions) {
+      forces.push(row([
+        member.name,
+        number(section.at, 0.0),
+        number(section.axial, noise.axial),
+        number(section.shear, noise.shear),
+        number(section.moment, noise.moment),
+      ]))
+    }
+  }
 
   "== {kind} {printable(response.name)} ==\n"
     + titled_table("Joint movements", ["joint", "x", "y", "rotation"], movements)

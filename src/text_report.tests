@@ -49,7 +49,7 @@ fn cantilever_rows(fx: F64, fy: F64) -> List<Text> {
   printed_rows(analyze(model)).map(cells => cells.join(" "))
 }
 
-test "a bend is shown down to 1e-13 of the total force and the largest movement" {
+test "a tiny bend is shown beside a stretch" {
   expect cantilever_rows(5.0, 1.2e-12) == [
     "A 0 0 0",
     "B 5e-06 1.2e-18 1.8e-21",
@@ -58,11 +58,16 @@ test "a bend is shown down to 1e-13 of the total force and the largest movement"
     "AB 1000 5 -1.2e-12 0",
   ]
 
-  expect cantilever_rows(5.0, 3e-13)
-    == ["A 0 0 0", "B 5e-06 0 0", "A -5 0 0", "AB 0 5 0 0", "AB 1000 5 0 0"]
+  expect cantilever_rows(5.0, 3e-13) == [
+    "A 0 0 0",
+    "B 5e-06 3e-19 4.5e-22",
+    "A -5 -3e-13 -3e-10",
+    "AB 0 5 -3e-13 3e-10",
+    "AB 1000 5 -3e-13 0",
+  ]
 }
 
-test "a stretch is shown down to 1e-13 of the total force and the largest movement" {
+test "a tiny stretch is shown beside a bend" {
   expect cantilever_rows(2e-12, 5.0) == [
     "A 0 0 0",
     "B 2e-18 5e-06 7.5e-09",
@@ -71,8 +76,13 @@ test "a stretch is shown down to 1e-13 of the total force and the largest moveme
     "AB 1000 2e-12 -5 0",
   ]
 
-  expect cantilever_rows(1e-12, 5.0)
-    == ["A 0 0 0", "B 0 5e-06 7.5e-09", "A 0 -5 -5000", "AB 0 0 -5 5000", "AB 1000 0 -5 0"]
+  expect cantilever_rows(1e-12, 5.0) == [
+    "A 0 0 0",
+    "B 1e-18 5e-06 7.5e-09",
+    "A -1e-12 -5 -5000",
+    "AB 0 1e-12 -5 5000",
+    "AB 1000 1e-12 -5 0",
+  ]
 }
 
 fn rows_under(
@@ -163,6 +173,25 @@ test "a rigid member's real forces are shown when it settles as one body" {
   expect rows_under(frame, [weight("B")], [sinking("A")])[4..6] == ["AB 0 0 10 -40", "AB 4 0 10 0"]
 }
 
+test "a rigid beam's real forces are shown when both its ends settle alike, beside huge ones" {
+  points = [(0.0, 0.0), (4.0, 0.0), (8.0, 0.0), (12.0, 0.0)]
+  var frame = steel_frame(points, ["AB", "BC", "CD"], [fixed("A"), fixed("C"), fixed("D")])
+  for edit member in frame.members { member.ei = 1e20 }
+  expect rows_under(frame, [weight("B")], [sinking("A"), sinking("C")])[7..9]
+    == ["AB 0 0 5 -10", "AB 4 0 5 10"]
+}
+
+test "what's left of opposite loads is shown down to about their 13th digit" {
+  // The load on A is large, so that the case's total force doesn't decide.
+  frame = steel_frame([(0.0, 0.0), (4.0, 0.0)], ["AB"], [fixed("A")])
+  (left_over, shown) = each((1.0.ldexp(-38), "3.63798e-12"), (1.0.ldexp(-46), "0"))
+  loads = [("A", 1e6), ("B", left_over - 1.0), ("B", 1.0)].map(((joint, fx)) => {
+    JointLoad { joint, fx }
+  })
+
+  expect rows_under(frame, loads).last() == "AB 4 {shown} 0 0"
+}
+
 // A sound frame with one case, whose joint 0 is fixed.
 fn draw_loaded_frame(edit rng: Rng) -> Model {
   loop {
@@ -186,18 +215,37 @@ fn Model.add_arm(edit self, name: Str, root: Joint, offset: (F64, F64), ea: F64,
   @members.push(Member { name, start: root.name, end: name, ea, ei })
 }
 
-// Compares the rows of the drawn joints and members, whose names are numbers.
-fn expect_same_drawn_rows(model: Model, reference: Model) {
-  found = printed_rows(analyze(model)).filter(cells => cells[0].to_int() is not none)
-  wanted = printed_rows(analyze(reference)).filter(cells => cells[0].to_int() is not none)
-  expect found.size == wanted.size
-  for i, cells in wanted {
-    for k, cell in cells {
-      value = cell.to_float() else continue
-      shown = found[i][k].to_float() else panic("it's not a number")
-      expect (shown - value).abs() <= 1.1e-5 * value.abs() + 1e-8
+// Whether two rows have the same name and numbers, but for the rounding of their last digits.
+fn is_same_row(found: [Text], wanted: [Text]) -> Bool {
+  if found.size != wanted.size or found[0] != wanted[0] { return false }
+  for k in 1..found.size {
+    is_same = match (found[k].to_float(), wanted[k].to_float()) {
+      (some(shown), some(value)) => (shown - value).abs() <= 1.1e-5 * value.abs() + 1e-8
+      else => found[k] == wanted[k]
     }
+
+    if not is_same { return false }
   }
+
+  true
+}
+
+// The rows of the drawn joints and members, whose names are numbers. A repeat is left out, since
+// rounding decides whether a peak at a member's very end gets a row of its own.
+fn drawn_rows(model: Model) -> List<List<Text>> {
+  var rows = List<List<Text>>()
+  for cells in printed_rows(analyze(model)) {
+    is_repeat = rows.last() is some(last) and is_same_row(cells, last)
+    if cells[0].to_int() is not none and not is_repeat { rows.push(cells) }
+  }
+
+  rows
+}
+
+fn expect_same_drawn_rows(model: Model, reference: Model) {
+  (found, wanted) = (drawn_rows(model), drawn_rows(reference))
+  expect found.size == wanted.size
+  for i, cells in wanted { expect is_same_row(found[i], cells) }
 }
 
 // An arm passes its load on to the frame, however far it bends.

@@ -141,5 +141,5 @@ fn responses(solver: Solver, structure: Structure, loadings: [Loading]) -> List<
     every response in result { response.fits(structure) }
   }
 
-  loadings.map(loading => Response(structure, loading, solver.solve(structure, loading)))
+  loadings.map(loading => Response(solver, structure, loading, solver.solve(structure, loading)))
 }

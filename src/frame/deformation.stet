@@ -90,6 +90,25 @@ internal fn subtract_elastic_forces(
   }
 }
 
+// The largest forces on a member that movements of these sizes can cause, whatever their signs.
+internal fn elastic_sizes(bar: Bar, movements: [F64]) -> EndForces {
+  var sizes = EndForces {}
+  for way in deformations(bar.hinges) {
+    unit = way.unit_forces(bar.length).sizes()
+    var amount = 0.0
+    for (joint, force) in [(bar.start, unit.start), (bar.end, unit.end)] {
+      weights = force.turned_sizes(bar.cos, bar.sin)
+      for direction in Direction.all {
+        amount += weights.part(direction) * movements[freedom(joint, direction)]
+      }
+    }
+
+    sizes += unit * (way.stiffness(bar) * amount)
+  }
+
+  sizes
+}
+
 // The line from a member's start to its end, and the square of its length. These come from the
 // exact coordinates and not the member's rounded direction, so that moving a stiff part of the
 // frame as one body deforms nothing.

@@ -10,32 +10,34 @@ import ./structure { Bar, Structure, freedom }
 internal type Loading {
   pub readonly name: Text,
   pub readonly on_joints: List<Force>,
-  pub readonly moment_sizes: List<F64>,  // of the loads on each joint, added without their signs
+  pub readonly load_sizes: List<Force>,  // of the loads on each joint, added without their signs
   pub readonly on_bars: List<SpanLoads>,
-  pub readonly settlements: List<F64>,  // of each freedom
-  pub readonly tally: Tally,            // of every load
+  pub readonly settlements: List<F64>,       // of each freedom
+  pub readonly settlement_sizes: List<F64>,  // of those, added without their signs
+  pub readonly tally: Tally,                 // of every load
 }
 
 internal fn Loading.new(name: Str, structure: Structure) -> Loading {
   Loading {
     name,
     on_joints: List.filled(structure.joints.size, Force {}),
-    moment_sizes: List.filled(structure.joints.size, 0.0),
+    load_sizes: List.filled(structure.joints.size, Force {}),
     on_bars: List.filled(structure.bars.size, SpanLoads {}),
     settlements: List.filled(structure.is_held.size, 0.0),
+    settlement_sizes: List.filled(structure.is_held.size, 0.0),
     tally: Tally(structure),
   }
 }
 
 // Moments such as 0.1, 0.2 and -0.3 cancel, though their sum in floats isn't zero.
 internal fn Loading.has_net_moment(self, joint: Size) -> Bool {
-  @on_joints[joint].moment.abs() > 1e-13 * @moment_sizes[joint]
+  @on_joints[joint].moment.abs() > 1e-13 * @load_sizes[joint].moment
 }
 
 internal fn Loading.add_case(edit self, structure: Structure, case: LoadCase, factor: F64) {
   claim if succeeds {
     @has_moments(old @on_joints, structure, case.joint_loads, factor)
-      and @has_moment_sizes(old @moment_sizes, structure, case.joint_loads, factor)
+      and @has_moment_sizes(old @load_sizes, structure, case.joint_loads, factor)
   }
 
   claim if succeeds {
@@ -49,7 +51,7 @@ internal fn Loading.add_case(edit self, structure: Structure, case: LoadCase, fa
 
   for i, load in case.joint_loads {
     invariant @has_moments(old @on_joints, structure, case.joint_loads[..i], factor)
-    invariant @has_moment_sizes(old @moment_sizes, structure, case.joint_loads[..i], factor)
+    invariant @has_moment_sizes(old @load_sizes, structure, case.joint_loads[..i], factor)
 
     @add_joint_load(structure, load, factor)
   }
@@ -80,14 +82,17 @@ internal spec fn Loading.has_moments(
 // The same, without their signs.
 internal spec fn Loading.has_moment_sizes(
   self,
-  before: [F64],
+  before: [Force],
   structure: Structure,
   loads: [JointLoad],
   factor: F64,
 ) -> Bool {
-  @moment_sizes.size == before.size
+  @load_sizes.size == before.size
     and (before.size != structure.joints.size or every at, joint in structure.joints {
-      identical(@moment_sizes[at], moment_sizes_on(before[at], loads, factor, joint.name))
+      identical(
+        @load_sizes[at].moment,
+        moment_sizes_on(before[at].moment, loads, factor, joint.name),
+      )
     })
 }
 
@@ -125,7 +130,7 @@ fn Loading.add_joint_load(edit self, structure: Structure, load: JointLoad, fact
   joint = structure.joint_named(load.joint)
   force = finite_force(load.fx, load.fy, load.moment) * factor
   @on_joints[joint] += force
-  @moment_sizes[joint] += force.moment.abs()
+  @load_sizes[joint] += force.sizes()
   @tally.add_load(force, structure.joints[joint].x, structure.joints[joint].y)
 }
 
@@ -177,6 +182,7 @@ fn Loading.add_settlement(edit self, structure: Structure, settlement: Settlemen
 
   amount = finite(settlement.amount, "amount") * factor
   @settlements[at] += amount
+  @settlement_sizes[at] += amount.abs()
   @tally.add_settlement(settlement.direction, amount)
 }
 

@@ -3,8 +3,9 @@ import ./balance { Tally, tolerance }
 import ./force { Force }
 import ./loading { Loading }
 import ./model { Direction }
+import ./noise { Noise, Rounding }
 import ./sections { MemberForces }
-import ./solver { State }
+import ./solver { Solver, State }
 import ./structure { Structure, freedom }
 
 // The share of the largest movement by which a joint may still be out of place.
@@ -18,9 +19,6 @@ pub type Response {
   pub readonly members: List<MemberForces>,
   pub readonly noise: Noise,
 }
-
-// A result that's smaller than these may be nothing but rounding, and is best shown as zero.
-pub data Noise { force: F64, moment: F64, distance: F64, rotation: F64 }
 
 // A joint has no rotation if every member there is hinged and no support holds it.
 pub data Displacement { joint: Text, x: F64, y: F64, rotation: F64? }
@@ -67,7 +65,12 @@ pub fn Response.member(self, name: Str) -> read MemberForces? {
 }
 
 // This is the only way to make a Response, so none can skip the check.
-internal fn Response.new(structure: Structure, loading: Loading, state: State) -> Response {
+internal fn Response.new(
+  solver: Solver,
+  structure: Structure,
+  loading: Loading,
+  state: State,
+) -> Response {
   claim if succeeds {
     with_reactions(loading.tally, result.reactions, structure).is_balanced()
   }
@@ -104,7 +107,8 @@ internal fn Response.new(structure: Structure, loading: Loading, state: State) -
     MemberForces(structure.bars[i], state.end_forces[i], loading.on_bars[i])
   })
 
-  Response { name: loading.name, displacements, reactions, members, noise: noise(tally, reach) }
+  noise = Noise(Rounding(state, solver, structure, loading), structure, tally.size(), reach)
+  Response { name: loading.name, displacements, reactions, members, noise }
 }
 
 // A rotation counts for as far as it swings the end of the lever.
@@ -115,12 +119,6 @@ fn largest_movement(displacements: [Displacement], lever: F64) -> F64 {
   }
 
   reach
-}
-
-fn noise(tally: Tally, reach: F64) -> Noise {
-  force = 1e-13 * tally.size()
-  distance = 1e-13 * reach
-  Noise { force, moment: force * tally.lever, distance, rotation: distance / tally.lever }
 }
 
 fn with_reactions(take tally: Tally, reactions: [Reaction], structure: Structure) -> Tally {

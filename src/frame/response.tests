@@ -9,9 +9,10 @@ fn tampered(load: JointLoad, change: fn(edit State)) -> Response {
   structure = Structure(beam(4.0, [fixed("A")]))
   var loading = Loading("load", structure)
   loading.add_case(structure, LoadCase { name: "load", joint_loads: [load] }, 1.0)
-  var state = Solver(structure, Unknowns(structure)).solve(structure, loading)
+  solver = Solver(structure, Unknowns(structure))
+  var state = solver.solve(structure, loading)
   change(edit state)
-  Response(structure, loading, state)
+  Response(solver, structure, loading, state)
 }
 
 // With its reaction, this load has a size of 20, and so 2e-8 may be left over.

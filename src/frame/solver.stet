@@ -81,10 +81,10 @@ internal fn Solver.solve(self, structure: Structure, loading: Loading) -> State 
 }
 
 // The largest force that one step took up, and the largest movement that it made.
-data Step { force: F64, shift: F64 }
+internal data Step { force: F64, shift: F64 }
 
 // Moves the joints to take up the part of the loads that the members don't yet resist.
-fn Solver.step(
+internal fn Solver.step(
   self,
   edit movements: List<Wide>,
   loads: [Wide],

@@ -46,6 +46,11 @@ internal fn SpanLoads.spreads_between(self, from: F64, to: F64) -> List<Point> {
   @spreads.flat_map(spread => spread.as_points(max(from, spread.from), min(to, spread.to)))
 }
 
+// Point loads that stand in for all of the loads.
+internal fn SpanLoads.as_points(self, length: F64) -> List<Point> {
+  @points + @spreads_between(0.0, length)
+}
+
 // The member's ends and each place where its load changes abruptly, in order.
 internal fn SpanLoads.breaks(self, length: F64) -> List<F64> {
   var places: List<F64> = [0.0, length]
@@ -74,14 +79,12 @@ internal fn SpanLoads.intensities(self, from: F64, to: F64) -> (Force, Force) {
 // What the joints exert on the member while they're locked (the fixed-end forces).
 internal fn SpanLoads.locked_forces(self, length: F64, hinges: Hinges) -> EndForces {
   var forces = EndForces {}
-  for point in @points + @spreads_between(0.0, length) {
-    forces += point.locked_forces(length, hinges)
-  }
+  for point in @as_points(length) { forces += point.locked_forces(length, hinges) }
 
   forces
 }
 
-fn Point.locked_forces(self, length: F64, hinges: Hinges) -> EndForces {
+internal fn Point.locked_forces(self, length: F64, hinges: Hinges) -> EndForces {
   Force { fx, fy, moment } = @force
   before = @at / length
   after = 1.0 - before

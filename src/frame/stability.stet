@@ -58,7 +58,7 @@ internal fn find_mechanisms(structure: Structure, unknowns: Unknowns) -> List<Me
 // resist that, so the joint spins.
 internal fn spinning_joints(structure: Structure, cases: [Loading]) -> List<Mechanism> {
   proved require every case in cases { case.on_joints.size == structure.joints.size }
-  proved require every case in cases { case.moment_sizes.size == structure.joints.size }
+  proved require every case in cases { case.load_sizes.size == structure.joints.size }
   claim every at, joint in structure.joints {
     not is_spun(structure, cases, at) or any spin in result { spin.is_spin_of(joint.name) }
   }

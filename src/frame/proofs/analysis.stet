@@ -61,11 +61,11 @@ proof fn same_joints_spin(loadings: [Loading], structure: Structure, model: Mode
 spec fn is_case(loading: Loading, case: LoadCase, structure: Structure) -> Bool {
   loading.name == case.name
     and loading.on_joints.size == structure.joints.size
-    and loading.moment_sizes.size == structure.joints.size
+    and loading.load_sizes.size == structure.joints.size
     and (every at, joint in structure.joints {
       loads = case.joint_loads
       identical(loading.on_joints[at].moment, moment_on(0.0, loads, 1.0, joint.name))
-        and identical(loading.moment_sizes[at], moment_sizes_on(0.0, loads, 1.0, joint.name))
+        and identical(loading.load_sizes[at].moment, moment_sizes_on(0.0, loads, 1.0, joint.name))
     })
     and loading.settles_by(structure, (joint, direction) => settled_in_case(case, joint, direction))
 }

@@ -1,0 +1,167 @@
+// Estimates how much of each result may be rounding.
+//
+// A result's size doesn't tell: 10 may be exact beside 1e16, and 1e-15 may be all rounding. So the
+// frame is disturbed as rounding disturbs it, only more, to see how far each result moves. A huge
+// force then casts doubt on just the results that it reaches.
+import random { Rng }
+import ./deformation { elastic_forces, elastic_sizes }
+import ./force { EndForces, Force }
+import ./loading { Loading }
+import ./solver { Solver, State }
+import ./span { Point, SpanLoads }
+import ./structure { Bar, Structure, direction_of, freedom, joint_of }
+import ./wide { Wide }
+
+// The share of each force and settlement that's in doubt. It's several hundred roundings.
+const doubt = 1e-13
+
+// A random disturbance may happen to leave a result alone, but two hardly ever both do.
+const trials = 2
+
+// A result that's no larger than its counterpart here may be nothing but rounding, and is best
+// shown as zero. The lists are in the same order as the response's.
+pub data Noise {
+  displacements: List<JointNoise>,
+  reactions: List<Force>,
+  members: List<MemberNoise>,
+}
+
+pub data JointNoise { x: F64, y: F64, rotation: F64 }
+
+// These hold for every section of the member.
+pub data MemberNoise { axial: F64, shear: F64, moment: F64 }
+
+// The estimate can run high where a member is all but rigid. So it's never taken to be more than
+// `doubt` of the frame's total force, or of its largest movement, which is `reach`.
+internal fn Noise.new(rounding: Rounding, structure: Structure, total: F64, reach: F64) -> Noise {
+  lever = structure.extent()
+  (most_force, most_distance) = (doubt * total, doubt * reach)
+  var noise = Noise { displacements: [], reactions: [], members: [] }
+  for at, force in rounding.on_joints {
+    noise.displacements.push(JointNoise {
+      x: min(rounding.movements[freedom(at, :x)], most_distance),
+      y: min(rounding.movements[freedom(at, :y)], most_distance),
+      rotation: min(rounding.movements[freedom(at, :rotation)], most_distance / lever),
+    })
+
+    if structure.is_supported(at) { noise.reactions.push(at_most(force, most_force, lever)) }
+  }
+
+  for force in rounding.in_bars {
+    Force { fx, fy, moment } = at_most(force, most_force, lever)
+    noise.members.push(MemberNoise { axial: fx, shear: fy, moment })
+  }
+
+  noise
+}
+
+fn at_most(sizes: Force, most: F64, lever: F64) -> Force {
+  Force {
+    fx: min(sizes.fx, most),
+    fy: min(sizes.fy, most),
+    moment: min(sizes.moment, most * lever),
+  }
+}
+
+// The sizes of the errors that rounding may have left in a State.
+internal type Rounding {
+  movements: List<F64>,    // of each freedom
+  on_joints: List<Force>,  // in the sum of the forces on each joint
+  in_bars: List<Force>,    // anywhere along each member, in its own axes
+}
+
+internal fn Rounding.new(
+  state: State,
+  solver: Solver,
+  structure: Structure,
+  loading: Loading,
+) -> Rounding {
+  // Movements have 16 more digits than forces, so their own rounding counts for that much less.
+  last_digits = state.movements.map(moved => doubt * F64.epsilon() * moved.high.abs())
+  var ends = List.filled_by(structure.bars.size, i => {
+    bar = structure.bars[i]
+    (end_sizes(state.end_forces[i], bar) + locked_sizes(loading.on_bars[i], bar)) * doubt
+      + elastic_sizes(bar, last_digits)
+  })
+
+  strays = on_joints(ends, structure, loading)
+  var movements = List.filled(state.movements.size, 0.0)
+  for trial in 0..trials {
+    shifts = disturb(trial, strays, solver, structure, loading)
+    for at, shift in shifts { movements[at] += shift.high.abs() }
+    for i, bar in structure.bars { ends[i] += elastic_forces(bar, structure, shifts).sizes() }
+  }
+
+  // The solver's last step took up forces like those strays, and was itself rounded.
+  last_step = movements.map(shift => F64.epsilon() * shift)
+  for i, bar in structure.bars { ends[i] += elastic_sizes(bar, last_step) }
+
+  Rounding {
+    movements,
+    on_joints: on_joints(ends, structure, loading),
+    in_bars: List.filled_by(ends.size, i => along(structure.bars[i], ends[i])),
+  }
+}
+
+// How far each freedom moves under forces of up to these sizes, while the settlements slip too.
+fn disturb(
+  trial: Int,
+  strays: [Force],
+  solver: Solver,
+  structure: Structure,
+  loading: Loading,
+) -> List<Wide> {
+  var rng = random.new(trial)
+  forces = List.filled_by(loading.settlements.size, at => {
+    Wide { high: strays[joint_of(at)].part(direction_of(at)) * either_way(edit rng) }
+  })
+
+  // Equal settlements round alike, and so don't strain a rigid member that's between them.
+  var shifts = List.filled_by(loading.settlements.size, at => {
+    var alike = random.new(i128(loading.settlements[at].bits()) + trial)
+    Wide { high: doubt * loading.settlement_sizes[at] * either_way(edit alike) }
+  })
+
+  _ = solver.step(edit shifts, forces, structure, loading)
+  shifts
+}
+
+fn either_way(edit rng: Rng) -> F64 { 2.0 * rng.float() - 1.0 }
+
+// Without hinges, each end's moment is a sum of two, which may be as large as the other end's.
+fn end_sizes(forces: EndForces, bar: Bar) -> EndForces {
+  var sizes = forces.sizes()
+  both = sizes.start.moment + sizes.end.moment
+  if bar.hinges is :neither { (sizes.start.moment, sizes.end.moment) = (both, both) }
+  sizes
+}
+
+// The fixed-end forces of a member's loads, added so that none cancel.
+fn locked_sizes(loads: SpanLoads, bar: Bar) -> EndForces {
+  var sizes = EndForces {}
+  for point in loads.as_points(bar.length) {
+    // On a slope, turning a load into the member's axes has mixed the rounding of its two parts.
+    force = point.force.sizes().turned_sizes(bar.cos, bar.sin).turned_sizes(bar.cos, bar.sin)
+    sizes += Point { at: point.at, force }.locked_forces(bar.length, bar.hinges).sizes()
+  }
+
+  sizes
+}
+
+// Adds up the errors at each joint, from its loads and from these at its members' ends.
+fn on_joints(ends: [EndForces], structure: Structure, loading: Loading) -> List<Force> {
+  var sums = loading.load_sizes.map(size => size * doubt)
+  for i, bar in structure.bars {
+    sums[bar.start] += ends[i].start.turned_sizes(bar.cos, bar.sin)
+    sums[bar.end] += ends[i].end.turned_sizes(bar.cos, bar.sin)
+  }
+
+  sums
+}
+
+// The errors anywhere along a member, given those at its ends.
+fn along(bar: Bar, ends: EndForces) -> Force {
+  both = ends.start + ends.end
+  shear = both.fy + both.moment / bar.length
+  Force { fx: both.fx, fy: shear, moment: shear * bar.length }
+}
