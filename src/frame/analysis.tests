@@ -1,9 +1,11 @@
 // Whole analyses, against the formulas in engineers' handbooks.
 import ./mistakes { InvalidModel }
-import ./model { Direction, DistributedLoad, JointLoad, LoadCase, Member, PointLoad, Settlement }
+import ./model {
+  Direction, DistributedLoad, Joint, JointLoad, LoadCase, Member, PointLoad, Settlement,
+}
 import ./response { Inaccurate }
 import ./samples {
-  beam, divided_beam, ea, ei, fixed, joints_at, member, pin, portal, roller, two_bars,
+  beam, divided_beam, ea, ei, fixed, joints_at, member, pin, portal, roller, steel_frame, two_bars,
 }
 import ./stability { Movement, Restraint }
 
@@ -342,6 +344,52 @@ test "a sloping arch that's only just sound is solved, with its huge movements" 
   frame = two_bars((0.0, 0.0), (0.8 - 0.6 * rise, 0.6 + 0.8 * rise), (1.6, 1.2))
   moved = respond(frame, on_joint(JointLoad { joint: "B", fx: 0.6, fy: -0.8 })).moved("B")
   expect (moved[0].hypot(moved[1]) * 2.0 * ea * rise * rise - 1.0).abs() < 1e-6
+}
+
+// A mast that's 100 high in 100 members, with one more of this length down to its fixed foot.
+fn mast(foot: F64) -> Model {
+  joints = [Joint { name: "F", x: 0.0, y: -foot }]
+    + List.filled_by(101, i => Joint { name: "N{i}", x: 0.0, y: F64(i) })
+  members = List.filled_by(101, i => {
+    (start, end) = (joints[i].name, joints[i + 1].name)
+    Member { name: start + end, start, end, ea: 1e6, ei: 1e4 }
+  })
+
+  Model { joints, members, supports: [fixed("F")] }
+}
+
+// A portal that's 6 wide, whose beam has a joint E at this distance from its corner B.
+fn split_portal(distance: F64) -> Model {
+  points = [(0.0, 0.0), (0.0, 4.0), (6.0, 4.0), (6.0, 0.0), (distance, 4.0)]
+  steel_frame(points, ["AB", "BE", "EC", "DC"], [pin("A"), pin("D")])
+}
+
+test "a sliver at the foot of a mast is named, and isn't taken for a hinge" {
+  push = on_joint(JointLoad { joint: "N100", fx: 1.0 })
+  expect analyze(Model { ..mast(1e-7), cases: [push] }) fails InvalidModel {
+    place: `member "FN0"`,
+    ..,
+  }
+
+  expect respond(mast(2e-4), push).moved("N100")[0].round_to(4) == 33.3335
+}
+
+test "a sliver in a portal is named, whether it's inaccurate, solvable or unstable" {
+  var model = split_portal(each(1e-9, 1e-6))
+  model.cases = [on_joint(JointLoad { joint: "B", fx: 10.0 })]
+  if each(false, true) { model.supports = [] }
+  expect analyze(model) fails InvalidModel { place: `member "BE"`, .. }
+}
+
+test "a short member that's no sliver is solved, however far off a joint with no member is" {
+  var frame = split_portal(1e-5)
+  if each(false, true) {
+    frame.joints.push(Joint { name: "far", x: 1000.0, y: 0.0 })
+    frame.supports.push(pin("far"))
+  }
+
+  response = respond(frame, on_joint(JointLoad { joint: "B", fx: 10.0 }))
+  expect response.moved("B")[0].round_to(7) == 0.0187172
 }
 
 // Returns what's wrong with these loads, on a simply supported beam that's 4 long.
