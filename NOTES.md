@@ -4,7 +4,6 @@
 
 - **Does a combination scale a settlement?** The spec doesn't say where a settlement belongs. Here it is part of a load case, so it's scaled like any load, and is left out of a combination that doesn't name its case.
 - **What if a moment is applied to a joint where every member is hinged?** Nothing can resist it, unless a support holds that joint's rotation. Here the frame is then unstable, with that joint's rotation named, and every case's results are withheld.
-- **Should a sliver of a member be a mistake in the model?** Here it can make a sound frame unstable, as one that's 1e-7 long does at the foot of a mast of 100 members that are each 1 long. The alternative is to refuse it by name.
 - **Should a joint that barely moves be named in a mechanism?** Here it isn't, under a ten-millionth of the largest movement. So in a chain of ten hinged spans that each pass on a tenth of their movement, the last few aren't named. The alternative risks naming joints that only rounding moves.
 - **Should one inaccurate case withhold the others?** Here it does. The alternative is to report the rest, and mark that one.
 - **Should other projects be able to `stet add` the library?** They can't, since this project is a program, and so they have to copy src/frame. The alternative is to make it a package, with the command in a subfolder.
@@ -19,10 +18,11 @@
 6. A combination's results are its cases' results, scaled and added.
 7. A mistake in my model is pointed out. No load is ever silently dropped.
 8. A huge value in one part of my frame doesn't make the tables show an ordinary one elsewhere as 0.
+9. A sliver of a member is pointed out by name, and never gets my frame called unstable.
 
 ## Other rules
 
-- A motion counts as free if it deforms the members by less than a billionth of its own size. So hinges that are in line to nine digits fold, and a member that's a billionth as long as its neighbors (or longer, if it carries many joints), or a beam cut into more than about 50,000 pieces, is called unstable. Hinges that are in line to fewer digits make a sound but very soft frame, whose huge movements are reported. Far from the origin, hinges also fold if they're in line to 15 digits of their coordinates.
+- A motion counts as free if it deforms the members by less than a billionth of its own size. So hinges that are in line to nine digits fold, and a beam cut into more than about 50,000 pieces is called unstable. Hinges that are in line to fewer digits make a sound but very soft frame, whose huge movements are reported. Far from the origin, hinges also fold if they're in line to 15 digits of their coordinates.
 - A direction is named in a mechanism if it moves by more than a ten-millionth of the largest movement. A rotation counts for as far as it swings the longest member that turns with its joint.
 - With several mechanisms, each is the motion that's left when the others' suggested supports are in place. Other choices of support would do as well.
 - A case's moments on a fully hinged joint cancel if they add up to no more than 1e-13 of their sizes.
@@ -31,6 +31,7 @@
 - Coordinates and loads are rounded to 16 digits, and the movements include what that rounding causes. It shows only where nearly rigid members leave almost no movement.
 - With settlements and no loads, the balance is measured against the reactions plus the force that would move the softest member that far, if it were as long as the frame.
 - Members are joined only at their ends, even where they cross. Two joints may share a position, but a member's two ends may not.
+- Of several slivers, the first in the model's order is named, with its length and the shortest that's allowed. Any other mistake in a joint or a member comes first, and like any mistake, a sliver comes before a report of instability.
 - A joint has at most one support. Loads and settlements that name the same place add up.
 - Names can't be blank or repeated, and a case and a combination can't share one. An unknown field in a model file is an error.
 - A distance within a billionth of a member's length from its end counts as that end.

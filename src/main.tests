@@ -137,6 +137,16 @@ test "bad input exits with 2" with scenarios {
   })
 }
 
+test "a sliver exits with 2, and is named" with scenarios {
+  with_tool(() => {
+    expect run_command("", input: portal.replace(`"x": 6, "y": 4`, `"x": 1e-9, "y": 4`)) == refusal(
+      2,
+      `member "beam": it's only 1e-9 long, `
+        + "and the shortest that's allowed in this frame is 0.000006",
+    )
+  })
+}
+
 test "a field or a factor that's given twice is refused, since one would be dropped"
     with scenarios {
   with_tool(() => {

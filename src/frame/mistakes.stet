@@ -13,6 +13,7 @@ pub type Mistake =
   | not_finite(field: Text)
   | not_positive(field: Text)
   | no_length
+  | sliver(length: F64, shortest: F64)
   | second_support
   | holds_nothing
   | off_member(name: Text, distance: F64, length: F64)
@@ -33,6 +34,8 @@ fn Mistake.message(self) -> Text {
     :not_finite(field) => "{field} must be a finite number"
     :not_positive(field) => "{field} must be above zero"
     :no_length => "its two ends are at the same point"
+    :sliver(length, shortest) =>
+      "it's only {length} long, and the shortest that's allowed in this frame is {shortest}"
     :second_support => "that joint already has a support"
     :holds_nothing => "it must hold at least one direction"
     :off_member(name, distance, length) => "{distance} isn't on \"{name}\", which is {length} long"

@@ -100,11 +100,14 @@ test "a small movement is named, down to a ten-millionth of the largest" {
 }
 
 test "a joint's turning counts for as far as it swings its longest member" {
-  var model = beam(10.0, [pin("A")])
-  model.joints = joints_at([(0.0, 0.0), (10.0, 0.0), (10.0, 1e-7)])
-  model.members = [member(each("AB", "BA"))]
+  // The lever DF moves 1,000 times as far as the beam AB, whose stub BC then swings by too little.
+  var model = beam(10.0, [pin("A"), pin("D")])
+  model.joints =
+    joints_at([(0.0, 0.0), (10.0, 0.0), (10.0, 1e-4), (9.99, -1.0), (10.0, -1.0), (19.99, -1.0)])
+  model.members = [member(each("AB", "BA")), member("BE", :both), member("DE"), member("EF")]
   model.members.insert(each(0, 1), member(each("BC", "CB")))
-  expect motions(model) == ["A+rotation B+y B+rotation C+y"]
+  expect motions(model)
+    == ["A+rotation B+y B+rotation C+y D+rotation E+y E+rotation F+y F+rotation"]
 }
 
 test "a sound part that's very soft isn't named with the mechanism that hangs from it" {

@@ -79,6 +79,7 @@ internal fn Structure.new(model: Model) -> Structure {
     checking("member", member.name, () => structure.add_member(member))
   }
 
+  structure.refuse_slivers()
   for i, support in model.supports {
     invariant identical(structure.joints, model.joints) and structure.has_members(model.members)
     invariant structure.has_supports(model.supports[..i])
@@ -183,6 +184,21 @@ fn Structure.add_member(edit self, member: Member) {
     ei: if needs_no_ei { 0.0 } else { positive(member.ei, "ei") },
     hinges: member.hinges,
   })
+}
+
+// A sliver nearly always joins two joints that were meant to be one. Beside the rest of the frame,
+// it would look like a hinge.
+fn Structure.refuse_slivers(self) {
+  // The limit is a millionth of the frame's size. Halves are measured, so that it can't overflow.
+  ends = @bars.flat_map(bar => [bar.start, bar.end].map(at => at))
+  half_width = spread(ends.map(at => @joints[at].x / 2.0))
+  half_height = spread(ends.map(at => @joints[at].y / 2.0))
+  shortest = max(half_width, half_height) / 500_000.0
+  for bar in @bars {
+    checking("member", bar.name, () => {
+      if bar.length < shortest { fail Mistake.sliver(bar.length, shortest) }
+    })
+  }
 }
 
 fn Structure.add_support(edit self, support: Support) {
