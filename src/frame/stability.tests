@@ -1,5 +1,5 @@
 import random
-import ./model { Joint, Model, Support }
+import ./model { Joint, Member, Model, Support }
 import ./samples { beam, divided_beam, fixed, joints_at, member, pin, portal, roller, two_bars }
 
 fn mechanisms(model: Model) -> List<Mechanism> {
@@ -63,6 +63,43 @@ test "three hinges in a line fold, even at a map's coordinates" {
   )
 
   expect motions(two_bars(a, b, c)) == ["B+x B-y"]
+}
+
+test "a long tie doesn't keep three hinges from folding at a map's coordinates" {
+  joints = joints_at([
+    (32500005.94, 5000002.01),
+    (32500006.54, 5000002.83),
+    (32500007.14, 5000003.65),
+    (32499905.94, 5000002.01),
+  ])
+
+  link = each(member("AB", :end), member("BA", :start))
+  members: List<Member> = [link, member("BC"), member(each("DA", "AD"), :both)]
+  model = Model { joints, members, supports: [pin("A"), pin("C"), pin("D")] }
+  expect motions(model) == ["A+rotation B-x B+y B-rotation C-rotation"]
+}
+
+test "three hinges in a line fold anywhere, whatever long members are hinged to them" (seed: u32) {
+  var rng = random.new(seed)
+  (x, y) = (10.0.pow(9.0 * rng.float()), -(10.0.pow(9.0 * rng.float())))
+  (run, rise) = (0.1 + rng.float(), 0.1 + rng.float())
+  far = 10.0.pow(1.0 + 3.0 * rng.float())
+  points = [(0.0, 0.0), (run, rise), (2.0 * run, 2.0 * rise), (-far, 0.0), (far, 0.0)]
+  var model = Model {
+    joints: joints_at(points.map(((across, up)) => (x + across, y + up))),
+    members: [],
+    supports: ["A", "C", "D", "E"].map(joint => pin(joint)),
+  }
+
+  // Each member is hinged at the joint that's named first, and may run either way.
+  for name in ["BA", "BC", "AD", "CE"] {
+    reversed = "{name[1..]}{name[..1]}"
+    ways = [member(name, :start), member(reversed, :end), member(name, :both)]
+    model.members.push(ways[rng.below(3)])
+  }
+
+  rng.shuffle(edit model.members)
+  expect mechanisms(model).size == 1
 }
 
 fn on_a_map(take model: Model) -> Model {
