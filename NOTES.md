@@ -2,17 +2,13 @@
 
 ## Open questions about the spec
 
-- **Does a combination scale a settlement?** The spec doesn't say where a settlement belongs. Here it is part of a load case, so it's scaled like any load, and is left out of a combination that doesn't name its case.
-- **What if a moment is applied to a joint where every member is hinged?** Nothing can resist it, unless a support holds that joint's rotation. Here the frame is then unstable, with that joint's rotation named, and every case's results are withheld.
-- **Should a joint that barely moves be named in a mechanism?** Here it isn't, under a ten-millionth of the largest movement. So in a chain of ten hinged spans that each pass on a tenth of their movement, the last few aren't named. The alternative risks naming joints that only rounding moves.
-- **Should one inaccurate case withhold the others?** Here it does. The alternative is to report the rest, and mark that one.
-- **Should other projects be able to `stet add` the library?** They can't, since this project is a program, and so they have to copy src/frame. The alternative is to make it a package, with the command in a subfolder.
+None.
 
 ## Rules that must always hold
 
 1. In every case and combination, the reactions balance the loads.
 2. A hinge never carries a bending moment.
-3. A frame that can slide or fold gets no numbers, whatever its loads. I'm told the joints and directions that move, and no others.
+3. A frame that can slide or fold gets no numbers, wherever it stands and whatever its loads. I'm told the joints and directions that move, and no others.
 4. A sound frame isn't called unstable because all the members at a joint are hinged, or because some members are far stiffer than others.
 5. Movements and forces are those of the linear stiffness method, and a settled support moves by just the amount that I stated.
 6. A combination's results are its cases' results, scaled and added.
@@ -23,12 +19,13 @@
 ## Other rules
 
 - A motion counts as free if it deforms the members by less than a billionth of its own size. So hinges that are in line to nine digits fold, and a beam cut into more than about 50,000 pieces is called unstable. Hinges that are in line to fewer digits make a sound but very soft frame, whose huge movements are reported. Far from the origin, hinges also fold if they're in line to 15 digits of their coordinates.
-- A direction is named in a mechanism if it moves by more than a ten-millionth of the largest movement. A rotation counts for as far as it swings the longest member that turns with its joint.
+- A direction is named in a mechanism only if it moves by more than a ten-millionth of the largest movement, so a joint that moves less isn't named. A rotation counts for as far as it swings the longest member that turns with its joint.
 - With several mechanisms, each is the motion that's left when the others' suggested supports are in place. Other choices of support would do as well.
-- A case's moments on a fully hinged joint cancel if they add up to no more than 1e-13 of their sizes.
+- A net moment on a fully hinged joint whose rotation isn't held makes the frame unstable, with that rotation named. A case's moments there cancel if they add up to no more than 1e-13 of their sizes.
 - A joint that no member reaches is free to move, unless a support holds it in x and y.
-- If one case or combination can't be balanced accurately, the whole analysis fails, and names it. That begins when members' stiffnesses, counting their lengths, are about 20 powers of ten apart, or when a frame follows a settlement freely and its only loads are some 20 powers of ten below the force that would resist it. It also fails if, by the solver's estimate, a joint may be out of place by over a ten-millionth of the largest movement.
+- If one case or combination can't be balanced accurately, the whole analysis fails and names it, and all the others are withheld. That begins when members' stiffnesses, counting their lengths, are about 20 powers of ten apart, or when a frame follows a settlement freely and its only loads are some 20 powers of ten below the force that would resist it. It also fails if, by the solver's estimate, a joint may be out of place by over a ten-millionth of the largest movement.
 - Coordinates and loads are rounded to 16 digits, and the movements include what that rounding causes. It shows only where nearly rigid members leave almost no movement.
+- A settlement belongs to a case. A combination scales it like any load, and leaves it out if it doesn't name that case.
 - With settlements and no loads, the balance is measured against the reactions plus the force that would move the softest member that far, if it were as long as the frame.
 - Members are joined only at their ends, even where they cross. Two joints may share a position, but a member's two ends may not.
 - Of several slivers, the first in the model's order is named, with its length and the shortest that's allowed. Any other mistake in a joint or a member comes first, and like any mistake, a sliver comes before a report of instability.
@@ -37,3 +34,4 @@
 - A distance within a billionth of a member's length from its end counts as that end.
 - A point load on a member's very end acts on the member, inside any hinge there.
 - The tables have six digits. The library and the JSON round nothing.
+- The library is a folder that's copied into a project, and not a package for `stet add`.
