@@ -123,6 +123,16 @@ test "a settlement's ordinary forces are shown beside its huge ones" {
   ]
 }
 
+// The beam AC is rigid in bending alone, so a stray force along it would reach the column.
+test "a column's forces are shown under a sloping rigid beam that settles" {
+  points = [(0.0, 4.0), (4.0, 5.0), (8.0, 6.0), (4.0, 0.0)]
+  var frame = steel_frame(points, ["AB", "BC", "DB"], [fixed("A"), fixed("C"), fixed("D")])
+  ei = each(1e20, 1e24)
+  for edit member in frame.members[..2] { member.ei = ei }
+  expect rows_under(frame, [], [sinking("A")]).last_items(2)
+    == ["DB 0 -976.764 4.68142 -8.17414", "DB 5 -976.764 4.68142 15.233"]
+}
+
 test "an ordinary movement is shown beside a huge one" {
   expect rows_under(two_spans(1e-10, [fixed("B")]), [weight("A"), weight("C")])[..3]
     == ["A 0 -2.13333e+12 8e+11", "B 0 0 0", "C 0 -0.0213333 -0.008"]
