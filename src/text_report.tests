@@ -270,25 +270,44 @@ test "an arm's huge movement changes nothing that's shown of the frame it hangs 
   expect_same_drawn_rows(soft, model)
 }
 
-// Two rigid props take the place of joint 0's support. Settling alike toward it, they only squeeze
-// each other.
-test "huge forces in its props change nothing that's shown of the frame they hold" (seed: u32) {
-  var rng = random.new(seed), model = draw_loaded_frame(edit rng)
+// A drawn frame whose joint 0 has lost its support, and is held between two props that are in line.
+fn draw_propped_frame(offset: (F64, F64), ea: F64, ei: F64, edit rng: Rng) -> Model {
+  var model = draw_loaded_frame(edit rng)
   model.supports = model.supports[1..] + [fixed("left"), fixed("right")]
   model.cases[0].settlements.retain(settlement => settlement.joint != "0")
+  for (name, side) in [("left", -1.0), ("right", 1.0)] {
+    model.add_arm(name, model.joints[0], (side * offset.0, side * offset.1), ea, ei)
+  }
+
+  model
+}
+
+// Shifts the props' supports in opposite ways, and turns them the same way.
+fn settle_props(take model: Model, shift: (F64, F64), turn: F64) -> Model {
+  for (joint, side) in [("left", -1.0), ("right", 1.0)] {
+    for i, amount in [side * shift.0, side * shift.1, turn] {
+      model.cases[0].settlements.push(Settlement { joint, direction: Direction.all[i], amount })
+    }
+  }
+
+  model
+}
+
+// Settling alike toward the joint, the props only squeeze each other.
+test "huge forces in its props change nothing that's shown of the frame they hold" (seed: u32) {
+  var rng = random.new(seed)
   stiffness = 10.0.pow(16.0 + 8.0 * rng.float())
   (run, rise) = (F64(rng.between(1, 3)), F64(rng.between(-2, 2)))
-  for (name, side) in [("left", -1.0), ("right", 1.0)] {
-    model.add_arm(name, model.joints[0], (side * run, side * rise), stiffness, stiffness)
-  }
+  model = draw_propped_frame((run, rise), stiffness, stiffness, edit rng)
+  expect_same_drawn_rows(settle_props(model, (-0.01 * run, -0.01 * rise), 0.0), model)
+}
 
-  var squeezed = copy model
-  for (joint, share) in [("left", 0.01), ("right", -0.01)] {
-    squeezed.cases[0].settlements.push(Settlement { joint, direction: :x, amount: share * run })
-    squeezed.cases[0].settlements.push(Settlement { joint, direction: :y, amount: share * rise })
-  }
-
-  expect_same_drawn_rows(squeezed, model)
+// The props bend into a cubic that leaves the joint where it was. Along their length they're soft.
+test "a huge shear in its props changes nothing that's shown of the frame they hold" (seed: u32) {
+  var rng = random.new(seed)
+  (run, rise) = (F64(rng.between(1, 3)), F64(rng.between(-2, 2)))
+  model = draw_propped_frame((run, rise), 1e3, 10.0.pow(14.0 + 5.0 * rng.float()), edit rng)
+  expect_same_drawn_rows(settle_props(model, (-rise / 128.0, run / 128.0), 3.0 / 128.0), model)
 }
 
 test "an overhang with no load on it has clean zeros, on any frame" (seed: u32) {
