@@ -7,9 +7,10 @@ import random { Rng }
 import ./deformation { elastic_forces, elastic_sizes }
 import ./force { EndForces, Force }
 import ./loading { Loading }
+import ./model { Direction }
 import ./solver { Solver, State }
 import ./span { Point, SpanLoads }
-import ./structure { Bar, Structure, direction_of, freedom, joint_of }
+import ./structure { Bar, Structure, freedom }
 import ./wide { Wide }
 
 // The share of each force and settlement that's in doubt. It's several hundred roundings.
@@ -78,23 +79,30 @@ internal fn Rounding.new(
 ) -> Rounding {
   // Movements have 16 more digits than forces, so their own rounding counts for that much less.
   last_digits = state.movements.map(moved => doubt * F64.epsilon() * moved.high.abs())
+
+  // The errors at each member's ends. These first ones, and `askew`, disturb the frame.
   var ends = List.filled_by(structure.bars.size, i => {
     bar = structure.bars[i]
-    (end_sizes(state.end_forces[i], bar) + locked_sizes(loading.on_bars[i], bar)) * doubt
-      + elastic_sizes(bar, last_digits)
+    locked_sizes(loading.on_bars[i], bar) * doubt + elastic_sizes(bar, last_digits)
   })
 
-  strays = on_joints(ends, structure, loading)
+  askew = List.filled_by(ends.size, i => {
+    ends[i] + askew_sizes(state.end_forces[i], structure.bars[i], structure)
+  })
+
+  strays = on_joints(askew, structure, loading)
   var movements = List.filled(state.movements.size, 0.0)
   for trial in 0..trials {
-    shifts = disturb(trial, strays, solver, structure, loading)
+    shifts = disturb(trial, strays, state, solver, structure, loading)
     for at, shift in shifts { movements[at] += shift.high.abs() }
     for i, bar in structure.bars { ends[i] += elastic_forces(bar, structure, shifts).sizes() }
   }
 
-  // The solver's last step took up forces like those strays, and was itself rounded.
+  // A member's own forces are rounded too, and so was the solver's last step.
   last_step = movements.map(shift => F64.epsilon() * shift)
-  for i, bar in structure.bars { ends[i] += elastic_sizes(bar, last_step) }
+  for i, bar in structure.bars {
+    ends[i] += end_sizes(state.end_forces[i], bar) * doubt + elastic_sizes(bar, last_step)
+  }
 
   Rounding {
     movements,
@@ -103,18 +111,30 @@ internal fn Rounding.new(
   }
 }
 
-// How far each freedom moves under forces of up to these sizes, while the settlements slip too.
+// How far each freedom moves under stray forces of up to these sizes, while each member's forces
+// and each settlement are a little off too.
 fn disturb(
   trial: Int,
   strays: [Force],
+  state: State,
   solver: Solver,
   structure: Structure,
   loading: Loading,
 ) -> List<Wide> {
   var rng = random.new(trial)
-  forces = List.filled_by(loading.settlements.size, at => {
-    Wide { high: strays[joint_of(at)].part(direction_of(at)) * either_way(edit rng) }
+  var pushes = strays.map(stray => Force {
+    fx: stray.fx * either_way(edit rng),
+    fy: stray.fy * either_way(edit rng),
+    moment: stray.moment * either_way(edit rng),
   })
+
+  // The error in a member's forces is itself in balance. So a rigid member takes up its own,
+  // however large, and doesn't push on what's soft beside it.
+  for i, bar in structure.bars {
+    error = state.end_forces[i] * (doubt * either_way(edit rng))
+    pushes[bar.start] += error.start.turned(bar.cos, bar.sin)
+    pushes[bar.end] += error.end.turned(bar.cos, bar.sin)
+  }
 
   // Equal settlements round alike, and so don't strain a rigid member that's between them.
   var shifts = List.filled_by(loading.settlements.size, at => {
@@ -122,11 +142,29 @@ fn disturb(
     Wide { high: doubt * loading.settlement_sizes[at] * either_way(edit alike) }
   })
 
+  forces =
+    pushes.flat_map(push => Direction.all.map(direction => Wide { high: push.part(direction) }))
   _ = solver.step(edit shifts, forces, structure, loading)
   shifts
 }
 
 fn either_way(edit rng: Rng) -> F64 { 2.0 * rng.float() - 1.0 }
+
+// Rounded coordinates put a sloping member slightly askew, and its forces with it. Those errors
+// aren't in balance and can reach far, so they're taken at just a few dozen times their real size.
+fn askew_sizes(forces: EndForces, bar: Bar, structure: Structure) -> EndForces {
+  if bar.cos == 0.0 or bar.sin == 0.0 { return EndForces {} }
+  (start, end) = (structure.joints[bar.start], structure.joints[bar.end])
+  angle = 8.0 * [start.x, start.y, end.x, end.y].map(value => last_place(value)).sum() / bar.length
+  EndForces { start: across(forces.start), end: across(forces.end) } * angle
+}
+
+fn across(force: Force) -> Force { Force { fx: force.fy.abs(), fy: force.fx.abs() } }
+
+// How far a number may have been rounded. One such as 4 or 2.5, whose last bits are all 0, wasn't.
+fn last_place(value: F64) -> F64 {
+  if value.bits() % 65536 == 0 { 0.0 } else { F64.epsilon() * value.abs() }
+}
 
 // Without hinges, each end's moment is a sum of two, which may be as large as the other end's.
 fn end_sizes(forces: EndForces, bar: Bar) -> EndForces {
