@@ -15,6 +15,9 @@ None.
 7. A mistake in my model is pointed out. No load is ever silently dropped.
 8. A huge value in one part of my frame doesn't make the tables show an ordinary one elsewhere as 0.
 9. A sliver of a member is pointed out by name, and never gets my frame called unstable.
+10. A point along a member moves just as a joint there would, if I cut the member and joined it rigidly.
+11. No point of a span deflects by more than its check says, so a span that's over its limit never passes.
+12. Asking for deflections or checks changes no other number.
 
 ## Other rules
 
@@ -33,5 +36,12 @@ None.
 - Names can't be blank or repeated, and a case and a combination can't share one. An unknown field in a model file is an error.
 - A distance within a billionth of a member's length from its end counts as that end.
 - A point load on a member's very end acts on the member, inside any hinge there.
+- Any load that names a member with no `ei` leaves its movements unknown, even one that's zero, runs along it, is on its very end or has a factor of 0.
+- A member's largest deflection gets no row of its own if it's within a ten-millionth of the member's length of another row, or if the member is straight but for rounding. The table prints rows that agree in all six digits just once.
+- Of peaks that tie, a check has the first one's place and sign, and the largest one's size. Every joint of a span counts as a peak, and belongs to the first of its members along the span.
+- A span fails if any of its checks does, even where the one that governs is a billionth lower and passes.
+- A passing check whose deflections may all be rounding is placed at the span's start, and counts as 0 in choosing which governs. A failing check is never shown as 0.
+- A mistake in a span comes after any other mistake. A limit is bad if its allowed deflection overflows or rounds to 0. An empty `spans` is the same as none.
+- If a movement along a member or a usage overflows, asking for it fails as inaccurate.
 - The tables have six digits. The library and the JSON round nothing.
 - The library is a folder that's copied into a project, and not a package for `stet add`.
