@@ -1,8 +1,9 @@
 // Random models. Their joints are on a small grid, so hinges often fall in line.
 import random { Rng }
+import ./analysis { analyze }
 import ./model {
-  Axes, Direction, DistributedLoad, Hinges, Joint, JointLoad, LoadCase, Member, Model, PointLoad,
-  Settlement, Support,
+  Axes, Combination, Direction, DistributedLoad, Hinges, Joint, JointLoad, LoadCase, Member, Model,
+  PointLoad, Settlement, Support,
 }
 
 // Each joint's and member's name is its position.
@@ -76,6 +77,16 @@ pub fn draw_case(name: Str, frame: Model, edit rng: Rng) -> LoadCase {
   }
 
   case
+}
+
+// A frame that stands, with the cases "dead" and "live", and the combination "both".
+pub fn draw_sound_model(edit rng: Rng) -> Model {
+  var model = draw_frame(edit rng)
+  while analyze(model) is :unstable(_) { model = draw_frame(edit rng) }
+  model.cases = [draw_case("dead", model, edit rng), draw_case("live", model, edit rng)]
+  factors: Map<Text, F64> = Map.of_pairs([("dead", 1.2), ("live", -1.6)])
+  model.combinations = [Combination { name: "both", factors }]
+  model
 }
 
 fn amount(edit rng: Rng) -> F64 {

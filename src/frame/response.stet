@@ -5,8 +5,9 @@ import ./loading { Loading }
 import ./model { Direction }
 import ./noise { Noise, Rounding }
 import ./sections { MemberForces }
+import ./shape { PointMovement, Shape }
 import ./solver { Solver, State }
-import ./structure { Structure, freedom }
+import ./structure { Bar, Structure, freedom }
 
 // The share of the largest movement by which a joint may still be out of place.
 const most_drift = 1e-7
@@ -18,6 +19,7 @@ pub type Response {
   pub readonly reactions: List<Reaction>,
   pub readonly members: List<MemberForces>,
   pub readonly noise: Noise,
+  bars: List<Bar>,
 }
 
 // A joint has no rotation if every member there is hinged and no support holds it.
@@ -64,6 +66,26 @@ pub fn Response.member(self, name: Str) -> read MemberForces? {
   @members.first_where(member => member.name == name)
 }
 
+// Returns how the member with this name has moved. A shape is only worked out when it's asked for,
+// and fails with `Inaccurate` if its movements overflow.
+pub fn Response.shape(self, member: Str) -> Shape? {
+  @shape_of(try @bars.find_where(bar => bar.name == member))
+}
+
+internal fn Response.shape_of(self, position: Size) -> Shape {
+  bar = @bars[position]
+  (start, end) = (@displacements[bar.start], @displacements[bar.end])
+  shape = Shape(
+    bar,
+    @members[position],
+    PointMovement { at: 0.0, x: start.x, y: start.y },
+    PointMovement { at: bar.length, x: end.x, y: end.y },
+  )
+
+  if not shape.is_finite() { fail Inaccurate { name: @name } }
+  shape
+}
+
 // This is the only way to make a Response, so none can skip the check.
 internal fn Response.new(
   solver: Solver,
@@ -108,7 +130,7 @@ internal fn Response.new(
   })
 
   noise = Noise(Rounding(state, solver, structure, loading), structure, tally.size(), reach)
-  Response { name: loading.name, displacements, reactions, members, noise }
+  Response { name: loading.name, displacements, reactions, members, noise, bars: structure.bars }
 }
 
 // A rotation counts for as far as it swings the end of the lever.

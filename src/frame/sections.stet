@@ -1,6 +1,7 @@
 // The forces within a member, at any point along it.
 import ./force { EndForces, Force }
 import ./model { Hinges }
+import ./polynomial { Polynomial }
 import ./span { SpanLoads, place_on }
 import ./structure { Bar }
 
@@ -16,7 +17,7 @@ pub type MemberForces {
   pub readonly hinges: Hinges,
   pub readonly start: Section,  // at the joint, and so outside any load that's on the member's tip
   pub readonly end: Section,
-  loads: SpanLoads,
+  internal readonly loads: SpanLoads,
 }
   // A hinge never carries a bending moment.
   claim not @hinges.at_start or @start.moment == 0.0
@@ -93,6 +94,23 @@ pub fn MemberForces.sections(self, divisions: Int = 1) -> List<Section> {
 
   sections.push(@end)
   sections
+}
+
+// The axial force and the moment between two neighboring breaks. Each is the line between its
+// values there, plus what the distributed load adds.
+internal fn MemberForces.between(self, from: F64, to: F64) -> (Polynomial, Polynomial) {
+  (near, far) = (@cut(from, :after), @cut(to, :before))
+  (first, last) = @loads.intensities(from, to)
+  width = to - from
+  pull = (last.fx - first.fx) * width / 2.0
+  uniform = first.fy * width * width / 2.0
+  growing = (last.fy - first.fy) * width * width / 6.0
+  (
+    Polynomial { terms: [near.axial, far.axial - near.axial + pull, -pull] },
+    Polynomial {
+      terms: [near.moment, far.moment - near.moment - uniform - growing, uniform, growing],
+    },
+  )
 }
 
 // Where a force's slope is zero, for the load that runs between two neighboring breaks.

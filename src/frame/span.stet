@@ -61,6 +61,8 @@ internal fn SpanLoads.breaks(self, length: F64) -> List<F64> {
   places
 }
 
+internal fn SpanLoads.is_empty(self) -> Bool { @points.is_empty() and @spreads.is_empty() }
+
 internal fn SpanLoads.has_point_at(self, at: F64) -> Bool { @points.any(point => point.at == at) }
 
 // The whole distributed load at each end of the stretch between two neighboring breaks.
