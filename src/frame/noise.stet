@@ -111,6 +111,45 @@ internal fn Rounding.new(
   }
 }
 
+// How far rounding may have moved a member's middle from the line between its ends, in its own
+// axes.
+internal data OffsetNoise { along: F64, across: F64 }
+pub OffsetNoise is vector
+
+// The noise in a sum of the two parts, with these weights.
+internal fn OffsetNoise.weighted(self, along: F64, across: F64) -> F64 {
+  @along * along.abs() + @across * across.abs()
+}
+
+// It's never taken to be more than `doubt` of the frame's largest movement, which is `reach`, plus
+// what the member's own loads could move it by.
+internal fn Rounding.of_offset(
+  self,
+  position: Size,
+  bar: Bar,
+  loads: SpanLoads,
+  reach: F64,
+) -> OffsetNoise {
+  var carried = Force {}
+  for point in loads.as_points(bar.length) { carried += point.force.sizes() }
+  carried.moment += carried.fy * bar.length
+
+  (error, most) = (largest_offset(@in_bars[position], bar), largest_offset(carried * doubt, bar))
+  OffsetNoise {
+    // Without loads it stretches evenly, whatever its force.
+    along: if loads.is_empty() { 0.0 } else { min(error.along, doubt * reach + most.along) },
+    across: min(error.across, doubt * reach + most.across),
+  }
+}
+
+// How far an axial force and a moment of up to these sizes can move a member's middle.
+fn largest_offset(sizes: Force, bar: Bar) -> OffsetNoise {
+  OffsetNoise {
+    along: sizes.fx / bar.ea * bar.length / 4.0,
+    across: if bar.ei > 0.0 { sizes.moment / bar.ei * bar.length.powi(2) / 8.0 } else { 0.0 },
+  }
+}
+
 // How far each freedom moves under stray forces of up to these sizes, while each member's forces
 // and each settlement are a little off too.
 fn disturb(

@@ -19,7 +19,11 @@ pub type Response {
   pub readonly reactions: List<Reaction>,
   pub readonly members: List<MemberForces>,
   pub readonly noise: Noise,
+
+  // What's needed to work out the movements between joints.
   bars: List<Bar>,
+  rounding: Rounding,
+  reach: F64,  // the largest movement
 }
 
 // A joint has no rotation if every member there is hinged and no support holds it.
@@ -72,18 +76,21 @@ pub fn Response.shape(self, member: Str) -> Shape? {
   @shape_of(try @bars.find_where(bar => bar.name == member))
 }
 
-internal fn Response.shape_of(self, position: Size) -> Shape {
-  bar = @bars[position]
-  (start, end) = (@displacements[bar.start], @displacements[bar.end])
-  shape = Shape(
-    bar,
-    @members[position],
-    PointMovement { at: 0.0, x: start.x, y: start.y },
-    PointMovement { at: bar.length, x: end.x, y: end.y },
-  )
+// The same, for every member.
+pub fn Response.shapes(self) -> List<Shape> { List.filled_by(@bars.size, i => @shape_of(i)) }
 
+internal fn Response.shape_of(self, position: Size) -> Shape {
+  (bar, forces) = (@bars[position], @members[position])
+  noise = @rounding.of_offset(position, bar, forces.loads, @reach)
+  shape = Shape(bar, forces, @tip(bar.start, 0.0), @tip(bar.end, bar.length), noise)
   if not shape.is_finite() { fail Inaccurate { name: @name } }
   shape
+}
+
+// The movement of a member's end, which is on this joint.
+fn Response.tip(self, joint: Size, at: F64) -> PointMovement {
+  (moved, noise) = (@displacements[joint], @noise.displacements[joint])
+  PointMovement { at, x: moved.x, y: moved.y, x_noise: noise.x, y_noise: noise.y }
 }
 
 // This is the only way to make a Response, so none can skip the check.
@@ -129,8 +136,18 @@ internal fn Response.new(
     MemberForces(structure.bars[i], state.end_forces[i], loading.on_bars[i])
   })
 
-  noise = Noise(Rounding(state, solver, structure, loading), structure, tally.size(), reach)
-  Response { name: loading.name, displacements, reactions, members, noise, bars: structure.bars }
+  rounding = Rounding(state, solver, structure, loading)
+  noise = Noise(rounding, structure, tally.size(), reach)
+  Response {
+    name: loading.name,
+    displacements,
+    reactions,
+    members,
+    noise,
+    bars: structure.bars,
+    rounding,
+    reach,
+  }
 }
 
 // A rotation counts for as far as it swings the end of the lever.

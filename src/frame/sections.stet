@@ -133,7 +133,7 @@ fn roots(a: F64, b: F64, c: F64) -> List<F64> {
 }
 
 // The places that are between two others, in order, without those that only rounding sets apart.
-fn apart(places: [F64], from: F64, to: F64) -> List<F64> {
+internal fn apart(places: [F64], from: F64, to: F64) -> List<F64> {
   gap = 1e-7 * (to - from)
   var kept = List<F64>()
   for at in places.sorted() {

@@ -126,3 +126,56 @@ test "a point on any member moves as a joint there would" (seed: u32) {
   joint = respond(model, name).displacement("cut") else panic("the joint is missing")
   shape.expect_at(at, joint.x, joint.y)
 }
+
+fn places(shape: Shape, divisions: Int) -> List<Text> {
+  shape.movements(divisions).map(moved => moved.at.to_fixed(5).without_trailing_zeros())
+}
+
+fn simple_beam_under(loads: [PointLoad]) -> Shape {
+  shape_under(beam(6.0, [pin("A"), roller("B")]), LoadCase { name: "load", point_loads: loads })
+}
+
+test "the ends, the divisions and the largest deflection are listed in order, without repeats" {
+  off_center = simple_beam_under([PointLoad { member: "AB", at: 1.0, fy: -20.0 }])
+  expect places(off_center, 3) == ["0", "2", "2.58435", "4", "6"]
+  central = simple_beam_under([PointLoad { member: "AB", at: 3.0, fy: -20.0 }])
+  expect places(central, each(1, 2)) == ["0", "3", "6"]
+  uniform = shape_under(beam(0.7, [pin("A"), roller("B")]), along([snow]))
+  expect uniform.movements(2).map(moved => moved.at) == [0.0, 0.35, 0.7]
+}
+
+test "of two equal peaks, the first is listed" {
+  twist = PointLoad { member: "AB", at: 3.0, moment: each(60.0, -60.0, 0.7) }
+  expect places(simple_beam_under([twist]), 1) == ["0", "1.73205", "6"]
+}
+
+test "a load that's just short of the peak isn't taken for it" {
+  loads = [PointLoad { member: "AB", at: 3.0, fy: -20.0 }, PointLoad { member: "AB", at: 2.99995 }]
+  expect places(simple_beam_under(loads), 1) == ["0", "3", "6"]
+}
+
+test "an overhang with no load on it lists no peak, on any frame" (seed: u32) {
+  var rng = random.new(seed), model = draw_sound_model(edit rng)
+  root = model.members.first_where(member => not member.hinges.at_start)?.start else return
+  model.joints.push(Joint { name: "tip", x: 4.0 + rng.float(), y: 7.0 * rng.float() })
+  model.members.push(Member { name: "arm", start: root, end: "tip", ea, ei })
+  expect respond(model, "both").shape("arm")?.movements().size == 2
+}
+
+test "no point of any member is further from the line between its ends than those listed" (
+  seed: u32,
+) {
+  var rng = random.new(seed)
+  for shape in respond(draw_sound_model(edit rng), "both").shapes() {
+    listed = shape.movements()
+    expect listed.size <= 3
+    expect shape.movements(200).all(point => shape.sag(point) <= shape.sag(listed[1]) + 1e-11)
+  }
+}
+
+fn Shape.sag(self, point: PointMovement) -> F64 {
+  share = point.at / @bar.length
+  x = point.x - @start.x - share * (@end.x - @start.x)
+  y = point.y - @start.y - share * (@end.y - @start.y)
+  (@bar.cos * y - @bar.sin * x).abs()
+}
