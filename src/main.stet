@@ -1,11 +1,11 @@
-// frame [MODEL] [--json] [--divisions N]
+// frame [MODEL] [--json] [--divisions N] [--deflections]
 //
 // Analyzes the frame in a JSON model file with the library in frame/, and prints the results.
 import cli
 import io
 import json
 import system
-import ./frame/analysis { analyze }
+import ./frame/analysis { Outcome, analyze }
 import ./frame/mistakes { InvalidModel }
 import ./frame/model { Model }
 import ./frame/response { Inaccurate }
@@ -20,10 +20,12 @@ data Options {
   file: cli.FileOrDash?,     // the model, in JSON. Without it, standard input is read
   as_json: Bool,             // print JSON in place of tables
   divisions: Divisions = 1,  // also list the forces where each member is cut into N equal parts
+  with_deflections: Bool,    // also list the movements along each member
 }
 
 Options is cli.Cli {
   file as "MODEL", as_json as "--json", divisions as "--divisions N"
+  with_deflections as "--deflections"
 }
 
 table Exit    | code: u8 {
@@ -44,6 +46,14 @@ fn read_model(file: cli.FileOrDash?) -> Model {
     // The error's own text is meant for a log, and leaves that field's name out.
     place = if e.path.is_empty() { "the model" } else { e.path }
     fail Unreadable { message: "{place}: {e.reason}" }
+  }
+}
+
+fn report_of(outcome: Outcome, options: Options) -> Text {
+  if options.as_json {
+    json_report(outcome, options.divisions, options.with_deflections)
+  } else {
+    text_report(outcome, options.divisions, options.with_deflections)
   }
 }
 
@@ -72,12 +82,7 @@ fn main() -> u8 {
     }
   }
 
-  report = if options.as_json {
-    json_report(outcome, options.divisions)
-  } else {
-    text_report(outcome, options.divisions)
-  }
-
+  report = report_of(outcome, options) catch e { return complain(:inaccurate, "{e}") }
   io.with_stdout(printer => printer(report)) catch e {
     return complain(:output_lost, "the output is incomplete: {e}")
   }

@@ -108,6 +108,37 @@ test "--json gives every digit of each case and combination, with its divisions"
   })
 }
 
+test "--deflections adds a table to each case and combination" with scenarios {
+  added = """
+
+    Member movements
+    member  at  x        y
+    AB       0  0        0
+    AB       3  0  -0.0675
+    AB       6  0        0
+
+    """
+  with_tool(() => {
+    expect run_command("--deflections", input: beam)
+      == CommandResult { stdout: run_command("", input: beam).stdout + added }
+    expect run_command("portal --deflections").stdout.count("Member movements") == 4
+    expect run_command("sway --deflections") == run_command("sway")
+  })
+}
+
+test "--deflections adds every digit of each member's movements to the JSON" with scenarios {
+  :solved(results) = analyze(json.decode<Model>(portal)) else panic("it's unstable")
+  with_tool(() => {
+    report = json.parse(run_command("portal --json --deflections --divisions 3").stdout)
+    for i, shape in results.combinations[0].shapes() {
+      printed = report.at("combinations").item(0).at("members").item(i).at("movements").items()
+      expect printed.map(
+        moved => (moved.at("at").float(), moved.at("x").float(), moved.at("y").float())
+      ) == shape.movements(3).map(moved => (moved.at, moved.x, moved.y))
+    }
+  })
+}
+
 test "--json gives an unstable frame's mechanisms, and no numbers" with scenarios {
   expected = `{"status":"unstable","mechanisms":[{"movements":[`
     + `{"joint":"A","direction":"rotation","is_positive":true},`
@@ -162,5 +193,16 @@ test "an answer that floats can't hold exits with 3" with scenarios {
     result = run_command("", input: beam.replace("-2", "-1e308"))
     expect result.exit_code == 3 and result.stdout.is_empty()
     expect result.stderr.contains(`the forces for "snow" can't be balanced accurately`)
+  })
+}
+
+test "a sag that floats can't hold exits with 3, if it's asked for" with scenarios {
+  limp = beam.replace(`500, "hinges": "end"`, `1e-307, "hinges": "both"`)
+  with_tool(() => {
+    expect run_command("", input: limp).exit_code == 0
+    for options in ["--deflections", "--deflections --json"] {
+      result = run_command(options, input: limp)
+      expect result.exit_code == 3 and result.stdout.is_empty()
+    }
   })
 }

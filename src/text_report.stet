@@ -6,12 +6,16 @@ import ./frame/model { Direction }
 import ./frame/response { Response }
 import ./frame/stability { Mechanism }
 
-pub fn text_report(outcome: Outcome, divisions: Int) -> Text {
+pub fn text_report(outcome: Outcome, divisions: Int, with_deflections: Bool = false) -> Text {
   match outcome {
     :unstable(mechanisms) => explanation(mechanisms)
     :solved(results) => {
-      parts = results.cases.map(response => response_text("Case", response, divisions))
-        + results.combinations.map(response => response_text("Combination", response, divisions))
+      parts = results.cases.map(
+        response => response_text("Case", response, divisions, with_deflections)
+      )
+        + results.combinations.map(
+          response => response_text("Combination", response, divisions, with_deflections)
+        )
       if parts.is_empty() {
         "The frame is stable, and has no load cases.\n"
       } else {
@@ -46,7 +50,7 @@ table motion_words(direction: Direction, is_positive: Bool) -> Str {
   :rotation | false => "turns clockwise"
 }
 
-fn response_text(kind: Str, response: Response, divisions: Int) -> Text {
+fn response_text(kind: Str, response: Response, divisions: Int, with_deflections: Bool) -> Text {
   movements = List.filled_by(response.displacements.size, i => {
     (moved, noise) = (response.displacements[i], response.noise.displacements[i])
     row([
@@ -85,6 +89,19 @@ fn response_text(kind: Str, response: Response, divisions: Int) -> Text {
     + titled_table("Joint movements", ["joint", "x", "y", "rotation"], movements)
     + titled_table("Reactions", ["joint", "fx", "fy", "moment"], reactions)
     + titled_table("Member forces", ["member", "at", "axial", "shear", "moment"], forces)
+    + if with_deflections { member_movements(response, divisions) } else { "" }
+}
+
+fn member_movements(response: Response, divisions: Int) -> Text {
+  var rows = response.shapes().flat_map(shape => shape.movements(divisions).map(moved => row([
+    shape.name(),
+    number(moved.at, 0.0),
+    number(moved.x, moved.x_noise),
+    number(moved.y, moved.y_noise),
+  ])))
+
+  rows.dedup()  // Six digits may not tell a peak from the division beside it.
+  titled_table("Member movements", ["member", "at", "x", "y"], rows)
 }
 
 fn row(cells: [Text]) -> List<Text> { cells }

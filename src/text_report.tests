@@ -1,8 +1,9 @@
 import random { Rng }
 import ./frame/analysis { analyze }
-import ./frame/drawn { draw_case, draw_frame, position }
+import ./frame/drawn { draw_case, draw_frame, draw_sound_model, position }
 import ./frame/model {
-  Combination, Joint, JointLoad, LoadCase, Member, Model, PointLoad, Settlement, Support,
+  Combination, DistributedLoad, Hinges, Joint, JointLoad, LoadCase, Member, Model, PointLoad,
+  Settlement, Support,
 }
 import ./frame/samples { beam, fixed, pin, roller, steel_frame }
 import ./frame/stability { Movement, Restraint }
@@ -377,4 +378,81 @@ test "a name can't send control characters to the terminal" {
   model.cases = [LoadCase { name }]
   outcome = each(analyze(model), :unstable([mechanism(name, true)]))
   expect not text_report(outcome, 1).contains("\u{1b}")
+}
+
+// The rows of the last table with this title.
+fn table_rows(model: Model, title: Str, divisions: Int = 1) -> List<Text> {
+  blocks = text_report(analyze(model), divisions, true).split_text("\n\n").map(block => Text(block))
+  block = blocks.last_where(block => block.starts_with(title)) else panic("there's no such table")
+  block.lines()[2..].map(line => line.words().list().join(" "))
+}
+
+fn movement_rows(frame: Model, case: LoadCase, divisions: Int = 1) -> List<Text> {
+  table_rows(Model { ..frame, cases: [case] }, "Member movements", divisions)
+}
+
+fn spread(loads: [DistributedLoad]) -> LoadCase {
+  LoadCase { name: "load", distributed_loads: loads }
+}
+
+test "a rafter's movements come from both bending and stretching" {
+  points = [(0.0, 0.0), (0.0, 4.0), (4.0, 7.0), (8.0, 4.0), (8.0, 0.0)]
+  gable = steel_frame(points, ["AB", "BC", "CD", "ED"], [pin("A"), pin("E")])
+  snow = DistributedLoad { member: "BC", from: 1.0, wy: -4.0, wy_end: -10.0 }
+  expect movement_rows(gable, spread([snow]), 2).filter(line => line.starts_with("BC")) == [
+    "BC 0 -7.52468e-05 -7.52e-05",
+    "BC 2.5 0.00398529 -0.00554392",
+    "BC 2.98415 0.00453311 -0.00628148",
+    "BC 5 0.00459147 -0.00636952",
+  ]
+}
+
+test "an ordinary sag is shown beside a huge movement" {
+  case = LoadCase {
+    ..spread([DistributedLoad { member: "BC", wy: -12.0 }]),
+    joint_loads: [weight("A")],
+  }
+
+  rows = movement_rows(two_spans(1e-10, [fixed("B"), fixed("C")]), case)
+  expect rows[0] == "AB 0 0 -2.13333e+12"
+  expect rows[3..] == ["BC 0 0 0", "BC 2 0 -0.0008", "BC 4 0 0"]
+}
+
+test "a member that bends hugely still shows its stretch, and its ordinary end" {
+  case = LoadCase { name: "load", joint_loads: [JointLoad { joint: "A", fx: -5.0, fy: -10.0 }] }
+  expect movement_rows(two_spans(1e-10, [fixed("C")]), case, 2)[1..4]
+    == ["AB 2 -3e-05 -6.66667e+11", "AB 2.3094 -2.8453e-05 -4.91093e+11", "AB 4 -2e-05 -0.0533333"]
+}
+
+test "a member's movements have clean zeros where its loads cancel or run along it" {
+  var frame = steel_frame([(0.0, 0.0), (3.0, 4.0)], ["AB"], [fixed("A"), fixed("B")])
+  frame.members[0].ei = each(1e4, 0.01)
+  case = each(spread([0.1, 0.2, -0.3].map(wy => DistributedLoad { member: "AB", wy })), LoadCase {
+    name: "load",
+    point_loads: [1.0, -1.0].map(side => {
+      PointLoad { member: "AB", at: 2.5 + 1.1 * side, fx: 3.0 * side, fy: 4.0 * side }
+    }),
+  })
+
+  expect movement_rows(frame, case, 2) == ["AB 0 0 0", "AB 2.5 0 0", "AB 5 0 0"]
+}
+
+test "a peak that six digits can't tell from a division isn't repeated" {
+  snow = DistributedLoad { member: "AB", wy: -2.0, wy_end: -2.00005 }
+  expect movement_rows(beam(6.0, [pin("A"), roller("B")]), spread([snow]), 2).size == 3
+}
+
+test "the member movements of a random frame are the library's, to six digits" (seed: u32) {
+  var rng = random.new(seed)
+  model = draw_sound_model(edit rng)
+  :solved(results) = analyze(model) else panic("loads made it unstable")
+  wanted = results.combinations[0].shapes().flat_map(shape => {
+    shape.movements(3).map(moved => row([shape.name(), "{moved.at}", "{moved.x}", "{moved.y}"]))
+  })
+
+  rows = table_rows(model, "Member movements", 3)
+  expect rows.size == wanted.size
+  for i, line in rows {
+    expect is_same_row(line.words().map(word => Text(word)), wanted[i])
+  }
 }

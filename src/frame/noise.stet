@@ -122,7 +122,7 @@ internal fn OffsetNoise.weighted(self, along: F64, across: F64) -> F64 {
 }
 
 // It's never taken to be more than `doubt` of the frame's largest movement, which is `reach`, plus
-// what the member's own loads could move it by.
+// what the doubt in the member's own loads could move it by.
 internal fn Rounding.of_offset(
   self,
   position: Size,
@@ -130,11 +130,15 @@ internal fn Rounding.of_offset(
   loads: SpanLoads,
   reach: F64,
 ) -> OffsetNoise {
-  var carried = Force {}
-  for point in loads.as_points(bar.length) { carried += point.force.sizes() }
-  carried.moment += carried.fy * bar.length
+  var doubtful = Force {}
+  for point in loads.as_points(bar.length) {
+    // On a slope, one part of a load may be nothing but the rounding of the other.
+    Force { fx, fy, moment } = point.force.sizes()
+    (pull, push) = (min(fx, doubt * (fx + fy)), min(fy, doubt * (fx + fy)))
+    doubtful += Force { fx: pull, fy: push, moment: doubt * moment + push * bar.length }
+  }
 
-  (error, most) = (largest_offset(@in_bars[position], bar), largest_offset(carried * doubt, bar))
+  (error, most) = (largest_offset(@in_bars[position], bar), largest_offset(doubtful, bar))
   OffsetNoise {
     // Without loads it stretches evenly, whatever its force.
     along: if loads.is_empty() { 0.0 } else { min(error.along, doubt * reach + most.along) },
