@@ -1,6 +1,7 @@
 // The library's entry: `analyze` takes a model and returns what the frame does.
 part proofs/analysis
 
+import ./chain { chains_of }
 import ./loading { Loading }
 import ./mistakes { Mistake, add_name, checking, finite }
 import ./model { Combination, LoadCase, Model }
@@ -78,6 +79,8 @@ pub fn analyze(model: Model) -> Outcome {
       combined_loading(combination, model.cases, structure)
     })
   )
+
+  _ = chains_of(model.spans, structure, names, cases, combinations)
 
   proof only_supports_settle(structure, model)
   proof same_joints_spin(cases, structure, model)

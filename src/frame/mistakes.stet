@@ -19,6 +19,13 @@ pub type Mistake =
   | off_member(name: Text, distance: F64, length: F64)
   | backward_load(member: Text)
   | not_held(joint: Text, direction: Direction)
+  | unknown_loading(name: Text)
+  | empty_list(field: Text)
+  | listed_twice(field: Text, name: Text)
+  | broken_chain(member: Text, joint: Text)
+  | looped_chain(joint: Text)
+  | close_ends(distance: F64, shortest: F64)
+  | unknown_shape(member: Text, under: Text)
 
 pub InvalidModel is Shown {
   fn text(self) -> Text { "{@place}: {@mistake.message()}" }
@@ -42,6 +49,16 @@ fn Mistake.message(self) -> Text {
     :backward_load(member) => "a load on \"{member}\" must end after it begins"
     :not_held(joint, direction) =>
       "\"{joint}\" can't settle in {direction.name}, since no support holds it that way"
+    :unknown_loading(name) => "there's no case or combination named \"{name}\""
+    :empty_list(field) => "{field} can't be empty"
+    :listed_twice(field, name) => "{field} lists \"{name}\" twice"
+    :broken_chain(member, joint) =>
+      "its chain breaks at \"{joint}\", which \"{member}\" doesn't meet"
+    :looped_chain(joint) => "its chain comes back to \"{joint}\""
+    :close_ends(distance, shortest) =>
+      "its ends are only {distance} apart, and the least that's allowed in this frame is {shortest}"
+    :unknown_shape(member, under) =>
+      "the movements of \"{member}\" are unknown under \"{under}\", since it's loaded and has no ei"
   }
 }
 

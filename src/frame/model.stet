@@ -12,6 +12,7 @@ pub data Model {
   supports: List<Support> = [],
   cases: List<LoadCase> = [],
   combinations: List<Combination> = [],
+  spans: List<Span> = [],
 }
 
 // The three ways that a joint can move.
@@ -83,3 +84,14 @@ pub data Settlement { joint: Text, direction: Direction, amount: F64 }
 // The cases named in `factors`, each scaled by its factor, along with its settlements. A
 // combination can't have the same name as a case.
 pub data Combination { name: Text, factors: Map<Text, F64> }
+
+// A chain of members whose deflection is checked. That's measured square to the line from its start
+// to its end, and is positive a quarter turn counterclockwise from that line.
+pub data Span {
+  name: Text,
+  start: Text,               // a joint
+  members: List<Text>,       // in order from there, each drawn either way round
+  limit: F64,                // 360 allows a deflection of a 360th of the distance between its ends
+  under: List<Text>,         // the cases and combinations to check
+  cantilever: Bool = false,  // whether to subtract just its start's movement, and not both ends'
+}

@@ -7,6 +7,7 @@ internal type Structure {
   pub readonly joints: List<Joint> = [],
   pub readonly bars: List<Bar> = [],
   pub readonly is_held: List<Bool> = [],  // for each freedom, whether a support holds it
+  pub readonly shortest: F64 = 0.0,       // the least length that a member may have
   joint_positions: Map<Text, Size> = Map(),
   bar_positions: Map<Text, Size> = Map(),
 }
@@ -79,6 +80,7 @@ internal fn Structure.new(model: Model) -> Structure {
     checking("member", member.name, () => structure.add_member(member))
   }
 
+  structure.shortest = structure.shortest_allowed()
   structure.refuse_slivers()
   for i, support in model.supports {
     invariant identical(structure.joints, model.joints) and structure.has_members(model.members)
@@ -186,17 +188,20 @@ fn Structure.add_member(edit self, member: Member) {
   })
 }
 
-// A sliver nearly always joins two joints that were meant to be one. Beside the rest of the frame,
-// it would look like a hinge.
-fn Structure.refuse_slivers(self) {
-  // The limit is a millionth of the frame's size. Halves are measured, so that it can't overflow.
+// A millionth of the frame's size. Halves are measured, so that it can't overflow.
+fn Structure.shortest_allowed(self) -> F64 {
   ends = @bars.flat_map(bar => [bar.start, bar.end].map(at => at))
   half_width = spread(ends.map(at => @joints[at].x / 2.0))
   half_height = spread(ends.map(at => @joints[at].y / 2.0))
-  shortest = max(half_width, half_height) / 500_000.0
+  max(half_width, half_height) / 500_000.0
+}
+
+// A sliver nearly always joins two joints that were meant to be one. Beside the rest of the frame,
+// it would look like a hinge.
+fn Structure.refuse_slivers(self) {
   for bar in @bars {
     checking("member", bar.name, () => {
-      if bar.length < shortest { fail Mistake.sliver(bar.length, shortest) }
+      if bar.length < @shortest { fail Mistake.sliver(bar.length, @shortest) }
     })
   }
 }
