@@ -2,6 +2,7 @@
 part proofs/analysis
 
 import ./chain { chains_of }
+import ./checks { SpanChecks }
 import ./loading { Loading }
 import ./mistakes { Mistake, add_name, checking, finite }
 import ./model { Combination, LoadCase, Model }
@@ -22,8 +23,12 @@ import ./unknowns { Unknowns }
 // An unstable frame has no numbers to read by mistake.
 pub type Outcome = solved(Results) | unstable(List<Mechanism>)
 
-// Both lists are in the model's order.
-pub data Results { cases: List<Response>, combinations: List<Response> }
+// The lists are in the model's order.
+pub data Results {
+  cases: List<Response>,
+  combinations: List<Response>,
+  spans: List<SpanChecks> = [],
+}
 
 // Returns the response to the case or combination that has this name.
 pub fn Results.get(self, name: Str) -> read Response? {
@@ -80,7 +85,7 @@ pub fn analyze(model: Model) -> Outcome {
     })
   )
 
-  _ = chains_of(model.spans, structure, names, cases, combinations)
+  chains = chains_of(model.spans, structure, names, cases, combinations)
 
   proof only_supports_settle(structure, model)
   proof same_joints_spin(cases, structure, model)
@@ -89,10 +94,13 @@ pub fn analyze(model: Model) -> Outcome {
   if not mechanisms.is_empty() { return :unstable(mechanisms) }
 
   solver = Solver(structure, unknowns)
-  results = Results {
+  var results = Results {
     cases: responses(solver, structure, cases),
     combinations: responses(solver, structure, combinations),
   }
+
+  results.spans =
+    chains.map(chain => SpanChecks(chain, structure, results.cases, results.combinations))
 
   proof cases_settle(results.cases, cases, structure, model)
   proof combinations_settle(results.combinations, combinations, structure, model)

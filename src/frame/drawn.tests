@@ -3,7 +3,7 @@ import random { Rng }
 import ./analysis { analyze }
 import ./model {
   Axes, Combination, Direction, DistributedLoad, Hinges, Joint, JointLoad, LoadCase, Member, Model,
-  PointLoad, Settlement, Support,
+  PointLoad, Settlement, Span, Support,
 }
 
 // Each joint's and member's name is its position.
@@ -87,6 +87,27 @@ pub fn draw_sound_model(edit rng: Rng) -> Model {
   factors: Map<Text, F64> = Map.of_pairs([("dead", 1.2), ("live", -1.6)])
   model.combinations = [Combination { name: "both", factors }]
   model
+}
+
+// A span that wanders over a sound model's members, and is checked under all its names.
+pub fn draw_span(model: Model, edit rng: Rng) -> Span {
+  first = model.members[rng.below(model.members.size)]
+  var joints: List<Text> = [if rng.chance(0.5) { first.start } else { first.end }]
+  var members = List<Text>()
+  for i in 0..rng.between(1, 5) {
+    onward = model.members.filter(member => {
+      (member.start == joints[i] and not joints.has(member.end))
+        or (member.end == joints[i] and not joints.has(member.start))
+    })
+
+    next = rng.choice(onward) else break
+    members.push(next.name)
+    joints.push(if next.start == joints[i] { next.end } else { next.start })
+  }
+
+  var under: List<Text> = ["dead", "live", "both"]
+  rng.shuffle(edit under)
+  Span { name: "S", start: joints[0], members, limit: 100.0, under, cantilever: rng.chance(0.4) }
 }
 
 fn amount(edit rng: Rng) -> F64 {

@@ -66,9 +66,10 @@ fn at_most(sizes: Force, most: F64, lever: F64) -> Force {
 
 // The sizes of the errors that rounding may have left in a State.
 internal type Rounding {
-  movements: List<F64>,    // of each freedom
-  on_joints: List<Force>,  // in the sum of the forces on each joint
-  in_bars: List<Force>,    // anywhere along each member, in its own axes
+  movements: List<F64>,      // of each freedom
+  on_joints: List<Force>,    // in the sum of the forces on each joint
+  in_bars: List<Force>,      // anywhere along each member, in its own axes
+  shifts: List<List<Wide>>,  // of each freedom in each trial, with their signs
 }
 
 internal fn Rounding.new(
@@ -92,8 +93,8 @@ internal fn Rounding.new(
 
   strays = on_joints(askew, structure, loading)
   var movements = List.filled(state.movements.size, 0.0)
-  for trial in 0..trials {
-    shifts = disturb(trial, strays, state, solver, structure, loading)
+  disturbed = List.filled_by(trials, i => disturb(i, strays, state, solver, structure, loading))
+  for shifts in disturbed {
     for at, shift in shifts { movements[at] += shift.high.abs() }
     for i, bar in structure.bars { ends[i] += elastic_forces(bar, structure, shifts).sizes() }
   }
@@ -108,7 +109,15 @@ internal fn Rounding.new(
     movements,
     on_joints: on_joints(ends, structure, loading),
     in_bars: List.filled_by(ends.size, i => along(structure.bars[i], ends[i])),
+    shifts: disturbed,
   }
+}
+
+// The error in a weighted sum of movements, whose sizes add up to `size`. The disturbances are
+// measured in the same way, so what those movements' errors have in common casts no doubt on it.
+internal fn Rounding.of_measure(self, size: F64, reach: F64, measure: fn([Wide]) -> F64) -> F64 {
+  last_digits = doubt * F64.epsilon() * size
+  min(@shifts.sum(shifts => measure(shifts).abs()) + last_digits, doubt * reach)
 }
 
 // How far rounding may have moved a member's middle from the line between its ends, in its own

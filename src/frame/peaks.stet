@@ -10,6 +10,9 @@ internal fn Deflection.rises_to(self, other: Deflection) -> Bool {
   if @value < 0.0 { other.value < @value - @noise } else { other.value > @value + @noise }
 }
 
+// A place where the deflection may be largest, `at` from a member's start.
+internal data Peak { member: Text, at: F64, deflection: Deflection }
+
 // The position of the first size that's within a billionth of the largest.
 internal fn first_largest(sizes: [F64]) -> Size {
   largest = sizes.max() else panic("there's something to choose from")

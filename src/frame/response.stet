@@ -4,10 +4,12 @@ import ./force { Force }
 import ./loading { Loading }
 import ./model { Direction }
 import ./noise { Noise, Rounding }
+import ./peaks { Deflection }
 import ./sections { MemberForces }
 import ./shape { PointMovement, Shape }
 import ./solver { Solver, State }
 import ./structure { Bar, Structure, freedom }
+import ./wide { Wide }
 
 // The share of the largest movement by which a joint may still be out of place.
 const most_drift = 1e-7
@@ -22,6 +24,7 @@ pub type Response {
 
   // What's needed to work out the movements between joints.
   bars: List<Bar>,
+  movements: List<Wide>,  // of each freedom
   rounding: Rounding,
   reach: F64,  // the largest movement
 }
@@ -93,6 +96,12 @@ fn Response.tip(self, joint: Size, at: F64) -> PointMovement {
   PointMovement { at, x: moved.x, y: moved.y, x_noise: noise.x, y_noise: noise.y }
 }
 
+// Applies a measure, which is a weighted sum of these joints' movements in x and y.
+internal fn Response.measured(self, joints: [Size], measure: fn([Wide]) -> F64) -> Deflection {
+  size = joints.sum(at => @displacements[at].x.abs() + @displacements[at].y.abs())
+  Deflection { value: measure(@movements), noise: @rounding.of_measure(size, @reach, measure) }
+}
+
 // This is the only way to make a Response, so none can skip the check.
 internal fn Response.new(
   solver: Solver,
@@ -145,6 +154,7 @@ internal fn Response.new(
     members,
     noise,
     bars: structure.bars,
+    movements: state.movements,
     rounding,
     reach,
   }

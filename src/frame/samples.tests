@@ -1,5 +1,5 @@
 // Short ways to write the models that the tests use.
-import ./model { Hinges, Joint, Member, Model, Support }
+import ./model { Hinges, Joint, Member, Model, Span, Support }
 
 pub const ea = 2000.0
 pub const ei = 500.0
@@ -30,6 +30,11 @@ pub fn steel_frame(points: [(F64, F64)], members: [Str], supports: [Support]) ->
 pub fn fixed(joint: Str) -> Support { Support { joint, holds: [:x, :y, :rotation] } }
 pub fn pin(joint: Str) -> Support { Support { joint, holds: [:x, :y] } }
 pub fn roller(joint: Str) -> Support { Support { joint, holds: [:y] } }
+
+// The span "S", which is checked under the case "load".
+pub fn span_over(start: Str, members: [Text], limit: F64) -> Span {
+  Span { name: "S", start, members, limit, under: ["load"] }
+}
 
 // One level member, AB.
 pub fn beam(length: F64, supports: [Support], hinges: Hinges = :neither) -> Model {

@@ -3,7 +3,7 @@
 // A point moves with the line between the member's ends, plus an offset that comes from the forces
 // within the member. The two are kept apart, so that a huge movement can't swamp an ordinary sag.
 import ./noise { OffsetNoise }
-import ./peaks { Deflection, first_largest }
+import ./peaks { Deflection, Peak, first_largest }
 import ./polynomial { Polynomial }
 import ./sections { MemberForces, apart }
 import ./span { SpanLoads, place_on }
@@ -137,17 +137,16 @@ internal data Gauge {
   sin: F64 = 0.0,
 }
 
-internal data Peak { at: F64, deflection: Deflection }
-
 // The member's ends and each place between them where the deflection may be largest, in order.
 internal fn Shape.peaks(self, gauge: Gauge) -> List<Peak> {
   require @is_known()
 
-  var points = @turns(gauge).map(at => Peak { at, deflection: @deflection(gauge, at) })
-  points.push(Peak { at: @bar.length, deflection: gauge.end })
+  member = @bar.name
+  var points = @turns(gauge).map(at => Peak { member, at, deflection: @deflection(gauge, at) })
+  points.push(Peak { member, at: @bar.length, deflection: gauge.end })
 
   // A break on the way up to a peak is left out, since one that's very near would tie with it.
-  var peaks: List<Peak> = [Peak { at: 0.0, deflection: gauge.start }]
+  var peaks: List<Peak> = [Peak { member, at: 0.0, deflection: gauge.start }]
   for i in 0..points.size - 1 {
     before = if i == 0 { gauge.start } else { points[i - 1].deflection }
     here = points[i].deflection
