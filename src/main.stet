@@ -34,6 +34,7 @@ table Exit    | code: u8 {
   bad_input   | 2
   inaccurate  | 3
   output_lost | 4
+  over_limit  | 5
 }
 
 type Unreadable { message: Text }
@@ -65,7 +66,12 @@ fn complain(exit: Exit, message: Str) -> u8 {
 fn main() -> u8 {
   // Another program can trust the exit code: lost output never looks like an answer.
   claim not io.with_stdout failed _ or result == 4
-  claim not io.with_stdout returned _ or result == if analyze returned :solved(_) { 0 } else { 1 }
+  claim not io.with_stdout returned _
+    or if last analyze returned :solved(results) {
+      result == if results.spans.all(span => span.passes()) { 0 } else { 5 }
+    } else {
+      result == 1
+    }
 
   options = cli.read<Options>("frame") catch e { return cli.report(e) }
   model = read_model(options.file) catch e {
@@ -87,5 +93,6 @@ fn main() -> u8 {
     return complain(:output_lost, "the output is incomplete: {e}")
   }
 
-  if outcome is :solved(_) { Exit.solved.code } else { Exit.unstable.code }
+  :solved(results) = outcome else return Exit.unstable.code
+  if results.spans.all(span => span.passes()) { Exit.solved.code } else { Exit.over_limit.code }
 }

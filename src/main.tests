@@ -7,6 +7,7 @@ import ./frame/sections { Section }
 const portal: Str = embed "../examples/portal.json"
 const sway: Str = embed "../examples/sway.json"
 const beam: Str = embed "../examples/beam.json"
+const joist: Str = embed "../examples/joist.json"
 
 fn with_tool(scene: fn()) {
   scenarios.run(main, autostart: false, files: [("portal", portal), ("sway", sway)], scene)
@@ -147,6 +148,61 @@ test "--json gives an unstable frame's mechanisms, and no numbers" with scenario
   with_tool(() => {
     expect run_command("--json", input: beam.replace(`["y"]`, `["x"]`))
       == CommandResult { exit_code: 1, stdout: "{expected}\n" }
+  })
+}
+
+test "a span that fails ends the tables, and exits with 5" with scenarios {
+  ending = """
+    Member movements
+    member  at  x          y
+    AB       0  0          0
+    AB       3  0  -0.041875
+    AB       6  0      -0.05
+
+    Span checks
+    span   under  deflection  member  at    allowed   usage  result
+    floor   both   -0.016875      AB   3  0.0166667  1.0125   FAILS
+
+    """
+  with_tool(() => {
+    result = run_command("--deflections --divisions 2", input: joist)
+    expect result.exit_code == 5 and result.stdout.ends_with(ending)
+    expect result.stdout.count("Member forces") == 3
+    eased = run_command("", input: joist.replace("360", "300"))
+    expect eased.exit_code == 0 and eased.stdout.ends_with("0.02  0.84375      ok\n")
+  })
+}
+
+test "--json gives every check, and exits with 5 if any span fails" with scenarios {
+  easy = `{"name": "easy", "start": "B", "members": ["AB"], "limit": 1, "under": ["live"]}`
+  with_tool(() => {
+    result = run_command("--json", input: joist.replace(`"spans": [`, `"spans": [` + easy + ","))
+    expect result.exit_code == 5
+    report = json.parse(result.stdout)
+    expect report.at("spans").items().map(span => span.at("passes").bool()) == [true, false]
+    floor = report.at("spans").item(1)
+    expect floor.at("name").text() == "floor" and floor.at("governing").text() == "both"
+    expect floor.at("checks").items().map(check => check.at("passes").bool())
+      == [true, false, false]
+    live = floor.at("checks").item(2)
+    expect live.at("under").text() == "live" and live.at("member").text() == "AB"
+    numbers = [("deflection", -0.016875), ("at", 3.0), ("allowed", 6.0 / 360.0), ("usage", 1.0125)]
+    for (field, value) in numbers { expect (live.at(field).float() / value - 1.0).abs() < 1e-14 }
+  })
+}
+
+test "an unstable frame gets no checks, though a span's mistake comes first" with scenarios {
+  sliding = joist.replace(`["x", "y"]`, `["y"]`)
+  with_tool(() => {
+    for options in ["", "--json"] {
+      result = run_command(options, input: sliding)
+      expect result.exit_code == 1 and not result.stdout.contains("floor")
+    }
+
+    expect run_command("", input: sliding.replace(`"ei": 1e4, `, "")) == refusal(
+      2,
+      `span "floor": the movements of "AB" are unknown under "both", since it's loaded and has no ei`,
+    )
   })
 }
 

@@ -2,6 +2,7 @@
 import printf
 import unicode
 import ./frame/analysis { Outcome }
+import ./frame/checks { SpanChecks }
 import ./frame/model { Direction }
 import ./frame/response { Response }
 import ./frame/stability { Mechanism }
@@ -19,7 +20,7 @@ pub fn text_report(outcome: Outcome, divisions: Int, with_deflections: Bool = fa
       if parts.is_empty() {
         "The frame is stable, and has no load cases.\n"
       } else {
-        parts.join("\n")
+        parts.join("\n") + span_checks(results.spans)
       }
     }
   }
@@ -104,11 +105,39 @@ fn member_movements(response: Response, divisions: Int) -> Text {
   titled_table("Member movements", ["member", "at", "x", "y"], rows)
 }
 
+fn span_checks(spans: [SpanChecks]) -> Text {
+  if spans.is_empty() { return "" }
+  rows = spans.map(span => {
+    check = span.governing()
+    row([
+      span.name,
+      check.under,
+      if check.may_be_rounding { "0" } else { number(check.deflection, 0.0) },
+      check.member,
+      number(check.at, 0.0),
+      number(check.allowed, 0.0),
+      if check.may_be_rounding { "0" } else { number(check.usage(), 0.0) },
+      if span.passes() { "ok" } else { "FAILS" },
+    ])
+  })
+
+  headings = row(["span", "under", "deflection", "member", "at", "allowed", "usage", "result"])
+  titled_table("Span checks", headings, rows)
+}
+
 fn row(cells: [Text]) -> List<Text> { cells }
 
 fn titled_table(title: Str, headings: [Text], rows: [List<Text>]) -> Text {
-  "\n{title}\n"
-    + unicode.format_table([row(headings)] + rows, [:left, :right, :right, :right, :right])
+  "\n{title}\n" + unicode.format_table([row(headings)] + rows, [
+    :left,
+    :right,
+    :right,
+    :right,
+    :right,
+    :right,
+    :right,
+    :right,
+  ])
 }
 
 fn number(value: F64, noise: F64) -> Text {

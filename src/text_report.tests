@@ -1,11 +1,11 @@
 import random { Rng }
 import ./frame/analysis { analyze }
-import ./frame/drawn { draw_case, draw_frame, draw_sound_model, position }
+import ./frame/drawn { draw_case, draw_frame, draw_sound_model, draw_span, position }
 import ./frame/model {
   Combination, DistributedLoad, Hinges, Joint, JointLoad, LoadCase, Member, Model, PointLoad,
-  Settlement, Support,
+  Settlement, Span, Support,
 }
-import ./frame/samples { beam, fixed, pin, roller, steel_frame }
+import ./frame/samples { beam, fixed, pin, roller, span_over, steel_frame }
 import ./frame/stability { Movement, Restraint }
 
 fn mechanism(joint: Str, is_positive: Bool) -> Mechanism {
@@ -376,8 +376,9 @@ test "a name can't send control characters to the terminal" {
   model.members[0].name = name
   model.members[0].start = name
   model.cases = [LoadCase { name }]
+  model.spans = [Span { name, start: name, members: [name], limit: 1.0, under: [name] }]
   outcome = each(analyze(model), :unstable([mechanism(name, true)]))
-  expect not text_report(outcome, 1).contains("\u{1b}")
+  expect not text_report(outcome, 1, each(false, true)).contains("\u{1b}")
 }
 
 // The rows of the last table with this title.
@@ -455,4 +456,82 @@ test "the member movements of a random frame are the library's, to six digits" (
   for i, line in rows {
     expect is_same_row(line.words().map(word => Text(word)), wanted[i])
   }
+}
+
+fn span_row(frame: Model, case: LoadCase, span: Span) -> Text {
+  table_rows(Model { ..frame, cases: [case], spans: [span] }, "Span checks")[0]
+}
+
+test "a span that only follows a settlement shows clean zeros, at its start" {
+  frame = beam(6.0, [pin("A"), roller("B")], each(Hinges.all))
+  case = LoadCase { name: "load", settlements: [Settlement { ..sinking("B"), amount: -0.05 }] }
+  expect span_row(frame, case, span_over("A", ["AB"], 360.0)) == "S load 0 AB 0 0.0166667 0 ok"
+}
+
+test "a truss's loaded member lists only its ends" {
+  points = [(0.0, 0.0), (4.0, 0.0), (8.0, 0.0), (4.0, 3.0)]
+  var truss = steel_frame(points, ["AB", "BC", "AD", "DC", "BD"], [pin("A"), roller("C")])
+  for edit member in truss.members { (member.hinges, member.ei) = (:both, 0.0) }
+  (case, count) = each(
+    (LoadCase { name: "hang", joint_loads: [JointLoad { joint: "B", fy: -60.0 }] }, 3),
+    (spread([DistributedLoad { member: "BC", wy: -1.0 }]), 2),
+  )
+
+  expect movement_rows(truss, case, 2).count(line => line.starts_with("BC")) == count
+}
+
+test "a span's ordinary check is shown beside a huge movement" {
+  var case = spread([DistributedLoad { member: "BC", wy: -12.0 }])
+  case.joint_loads = [weight("A")]
+  expect span_row(two_spans(1e-10, [fixed("B"), fixed("C")]), case, span_over("B", ["BC"], 360.0))
+    == "S load -0.0008 BC 2 0.0111111 0.072 ok"
+}
+
+// A drawn frame with a span, which nothing holds but an arm from joint 0. That's its last member.
+fn draw_hanging_model(edit rng: Rng) -> Model {
+  loop {
+    var model = draw_sound_model(edit rng)
+    model.spans = [draw_span(model, edit rng)]
+    model.spans[0].cantilever = false
+    for edit case in model.cases { case.settlements = [] }
+    model.add_arm("arm", model.joints[0], (1.0 + rng.float(), F64(rng.between(-2, 2))), 1e3, 1e2)
+    model.supports = [fixed("arm")]
+    if analyze(model) is :solved(_) { return model }
+  }
+}
+
+test "a span's check is the same when its whole frame swings hugely far" (seed: u32) {
+  var rng = random.new(seed), model = draw_hanging_model(edit rng)
+  wanted = printed_rows(analyze(model)).last_items(1)[0]
+  model.members[model.members.size - 1].ei = 10.0.pow(-10.0 - 3.0 * rng.float())
+  expect is_same_row(printed_rows(analyze(model)).last_items(1)[0], wanted)
+}
+
+test "a span that moves as one body shows clean zeros, on any frame" (seed: u32) {
+  var rng = random.new(seed), model = draw_hanging_model(edit rng)
+  settlement = Settlement { joint: "arm", direction: Direction.all[rng.below(3)], amount: 0.01 }
+  model.cases = [
+    LoadCase { name: "dead", joint_loads: [weight("0")] },
+    LoadCase { name: "live", settlements: [settlement] },
+  ]
+
+  cells = printed_rows(analyze(model)).last_items(1)[0]
+  expect cells[1] == model.spans[0].under[0] and cells[2] == "0" and cells[6] == "0"
+}
+
+test "asking for deflections and checks changes no other number" (seed: u32) {
+  var rng = random.new(seed)
+  model = draw_sound_model(edit rng)
+  :solved(plain) = analyze(model) else panic("loads made it unstable")
+  :solved(checked) = analyze(Model { ..model, spans: [draw_span(model, edit rng)] })
+    else panic("a span made it unstable")
+  expect (checked.cases + checked.combinations).map(response => wanted_rows(response, 3))
+    == (plain.cases + plain.combinations).map(response => wanted_rows(response, 3))
+
+  report = text_report(:solved(checked), 3, true)
+  others = report.split_text("\n\n").filter(block => {
+    not block.starts_with("Member movements") and not block.starts_with("Span checks")
+  })
+
+  expect others.join("\n\n") + "\n" == text_report(:solved(plain), 3)
 }

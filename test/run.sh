@@ -27,6 +27,9 @@ expect_text out 'beam    2.77027  -13.281         0   78.2338'
 expect_exit 1 "$PROGRAM" < "$examples/sway.json"
 expect_text out 'B moves left (x)'
 
+expect_exit 5 "$PROGRAM" "$examples/joist.json"
+expect_text out '1.0125   FAILS'
+
 expect_exit 2 "$PROGRAM" missing
 expect_text err 'no such file or folder'
 
@@ -34,7 +37,7 @@ expect_text err 'no such file or folder'
 to_closed() { "$@" >&-; }
 to_full_disk() { "$@" > /dev/full; }
 
-for model in portal sway; do
+for model in portal sway joist; do
   for format in "" --json; do
     expect_exit 4 to_closed "$PROGRAM" "$examples/$model.json" $format
     expect_text err 'the output is incomplete'
