@@ -7,7 +7,7 @@ import ./loading { Loading }
 import ./mistakes { Mistake, add_name, checking, finite }
 import ./model { Combination, LoadCase, Model }
 import ./promises {
-  has_free_hinges, has_spinning_joint, lists_reactions, names_spinning_joints,
+  checks_each_span, has_free_hinges, has_spinning_joint, lists_reactions, names_spinning_joints,
   reacts_only_where_held, settle_as_cases, settle_as_combinations,
 }
 import ./response { Response }
@@ -70,6 +70,9 @@ pub fn analyze(model: Model) -> Outcome {
   claim if succeeds {
     every combination in model.combinations { names_only_cases(combination, model.cases) }
   }
+
+  // No span goes unchecked.
+  claim if succeeds and result is :solved(results) { checks_each_span(results.spans, model.spans) }
 
   structure = Structure(model)
   var names = Map<Text, Size>()

@@ -27,6 +27,12 @@ internal fn chains_of(
   cases: [Loading],
   combinations: [Loading],
 ) -> List<Chain> {
+  claim if succeeds {
+    result.size == spans.size and every i, span in spans {
+      result[i].name == span.name and result[i].under.size == span.under.size
+    }
+  }
+
   var span_names = Map<Text, Size>()
   spans.map(span => checking("span", span.name, () => {
     add_name(edit span_names, span.name)

@@ -24,7 +24,12 @@ pub fn Check.passes(self) -> Bool { is_acceptable(@usage()) }
 fn is_acceptable(usage: F64) -> Bool { usage - 1.0 < 1e-9 }
 
 // It isn't enough to ask the governing check, whose usage may be a billionth below the greatest.
-pub fn SpanChecks.passes(self) -> Bool { @checks.all(check => check.passes()) }
+pub fn SpanChecks.passes(self) -> Bool {
+  // The limit is written out, so that a change to the helpers can't loosen the claim with the code.
+  claim result == every check in @checks { check.deflection.abs() / check.allowed - 1.0 < 1e-9 }
+
+  @checks.all(check => check.passes())
+}
 
 // Returns the first check whose usage is within a billionth of the greatest.
 pub fn SpanChecks.governing(self) -> read Check {
@@ -39,6 +44,10 @@ internal fn SpanChecks.new(
   cases: [Response],
   combinations: [Response],
 ) -> SpanChecks {
+  claim if succeeds {
+    result.name == chain.name and result.checks.size == chain.under.size
+  }
+
   checks = chain.under.map(at => {
     response = if at < cases.size { cases[at] } else { combinations[at - cases.size] }
     check_of(peaks_along(chain, structure, response), response.name, chain.allowed)
@@ -57,6 +66,15 @@ fn peaks_along(chain: Chain, structure: Structure, response: Response) -> List<P
 }
 
 fn check_of(peaks: [Peak], under: Str, allowed: F64) -> Check {
+  // Whatever ties or may be rounding, no peak deflects by more than the check says.
+  claim if succeeds {
+    every peak in peaks { peak.deflection.value.abs() <= result.deflection.abs() }
+  }
+
+  claim if succeeds {
+    any peak in peaks { peak.deflection.value.abs() == result.deflection.abs() }
+  }
+
   sizes = peaks.map(peak => peak.deflection.value.abs())
   if not sizes.all(size => (size / allowed).is_finite()) { fail Inaccurate { name: under } }
   largest = sizes.max() else panic("a span has two ends")

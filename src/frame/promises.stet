@@ -1,5 +1,6 @@
 // The terms in which `analyze` makes its claims. Each sets responses beside the model itself.
-import ./model { Direction, Member, Model, Support }
+import ./checks { SpanChecks }
+import ./model { Direction, Member, Model, Span, Support }
 import ./response { Response }
 import ./stability { Mechanism }
 import ./stated { is_held_by, settled_in_case, settled_in_combination, spins }
@@ -81,5 +82,12 @@ internal spec fn supports_move_by(
         or (moved.part(direction) is some(found)
           and identical(found, amount(moved.joint, direction)))
     }
+  }
+}
+
+// Whether each span is listed in order, with as many checks as it has names to check.
+internal spec fn checks_each_span(found: [SpanChecks], spans: [Span]) -> Bool {
+  found.size == spans.size and every i, span in spans {
+    found[i].name == span.name and found[i].checks.size == span.under.size
   }
 }
