@@ -23,7 +23,7 @@ pub type Response {
   pub readonly noise: Noise,
 
   // What's needed to work out the movements between joints.
-  bars: List<Bar>,
+  bars: Frozen<List<Bar>>,
   movements: List<Wide>,  // of each freedom
   rounding: Rounding,
   reach: F64,  // the largest movement
@@ -153,7 +153,7 @@ internal fn Response.new(
     reactions,
     members,
     noise,
-    bars: structure.bars,
+    bars: solver.bars,
     movements: state.movements,
     rounding,
     reach,

@@ -5,13 +5,14 @@ import ./factor { Factor, Row }
 import ./force { EndForces, Force }
 import ./loading { Loading }
 import ./model { Direction }
-import ./structure { Structure, direction_of, joint_of }
+import ./structure { Bar, Structure, direction_of, joint_of }
 import ./unknowns { Unknowns }
 import ./wide { Wide }
 
 // The factored stiffness matrix of a stable frame, which serves for all of its loadings.
 internal type Solver {
   pub readonly unknowns: Unknowns,
+  pub readonly bars: Frozen<List<Bar>>,  // one copy, which every response shares
   factor: Factor,
   spread: F64,  // the greatest stiffness of any member over the least
 }
@@ -40,7 +41,12 @@ internal fn Solver.new(structure: Structure, take unknowns: Unknowns) -> Solver 
     }
   }
 
-  Solver { factor: Factor(unknowns.freedoms.size, rows), unknowns, spread: stiffest / softest }
+  Solver {
+    factor: Factor(unknowns.freedoms.size, rows),
+    unknowns,
+    bars: Frozen.of(structure.bars),
+    spread: stiffest / softest,
+  }
 }
 
 // Whether each freedom that isn't solved for is just where its settlement puts it.
