@@ -26,9 +26,9 @@ def tower(hinges):
     }
 
 
-def analyze(model, exit_code):
+def analyze(model, exit_code, *options):
     run = subprocess.run(
-        [os.environ["PROGRAM"], "--json"],
+        [os.environ["PROGRAM"], "--json", *options],
         input=json.dumps(model), capture_output=True, text=True, timeout=60,
     )
     assert run.returncode == exit_code, run.stderr
@@ -43,6 +43,23 @@ assert math.isclose(
     sum(r["moment"] + r["fy"] * 6 * int(r["joint"].split(",")[0]) for r in reactions),
     weight * 3 * BAYS + gust * 3 * sum(range(STORIES + 1)),
 )
+
+# Every beam is a span, and so is the whole height of one column, which sways too far.
+model = tower("neither")
+beams = model["members"][-BAYS * STORIES:]
+model["spans"] = [
+    {"name": b["name"], "start": b["start"], "members": [b["name"]], "limit": 360, "under": ["dead", "storm"]}
+    for b in beams
+]
+height = [column["name"] for column in model["members"][:STORIES]]
+model["spans"].append(
+    {"name": "sway", "start": "0,0", "members": height, "limit": 5000, "under": ["wind"], "cantilever": True}
+)
+report = analyze(model, 5, "--deflections", "--divisions", "4")
+assert [span["name"] for span in report["spans"] if not span["passes"]] == ["sway"]
+assert report["combinations"][0]["reactions"] == reactions
+top = report["cases"][1]["members"][STORIES - 1]["movements"][-1]
+assert math.isclose(report["spans"][-1]["checks"][0]["deflection"], -top["x"])
 
 # With every member hinged, each floor slides by itself.
 mechanisms = analyze(tower("both"), 1)["mechanisms"]
