@@ -2,7 +2,7 @@
 
 ## Open questions about the spec
 
-None.
+- Should `--only` warn of a span that fails under a name that wasn't chosen? For now it doesn't. The span checks narrow, so `ok`, `passes` and the exit code speak for just the chosen names, and a model that exits with 5 can exit with 0 under `--only`.
 
 ## Rules that must always hold
 
@@ -18,6 +18,8 @@ None.
 10. A point along a member moves just as a joint there would, if I cut the member and joined it rigidly.
 11. No point of a span deflects by more than its check says, so a span that's over its limit never passes.
 12. Asking for deflections or checks changes no other number.
+13. A case or combination that I choose with `--only` has exactly the numbers that it has without the option.
+14. Choosing every name gives the same output as leaving `--only` out.
 
 ## Other rules
 
@@ -43,5 +45,8 @@ None.
 - A passing check whose deflections may all be rounding is placed at the span's start, and counts as 0 in choosing which governs. A failing check is never shown as 0.
 - A mistake in a span comes after any other mistake. A limit is bad if its allowed deflection overflows or rounds to 0. An empty `spans` is the same as none.
 - If a movement along a member or a usage overflows, asking for it fails as inaccurate.
+- With `--only`, the whole model is still analyzed. So a mistake, a moment on a fully hinged joint, an inaccurate answer or a usage that overflows withholds all results, even if it's under a name that I didn't choose.
+- An unknown name after `--only` is pointed out as soon as the model's file has been read, before any mistake in its frame, loads or spans.
+- Whatever follows `--only` is a name, even if it starts with a dash, as `-X wind` does.
 - The tables have six digits. The library and the JSON round nothing.
 - The library is a folder that's copied into a project, and not a package for `stet add`.
