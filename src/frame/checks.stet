@@ -5,7 +5,7 @@ import ./peaks { Peak, first_largest }
 import ./response { Inaccurate, Response }
 import ./structure { Structure }
 
-// There's a check for each name in the span's `under`, in that order.
+// There's a check for each name in the span's `under`, in that order, unless it has been narrowed.
 pub type SpanChecks { pub readonly name: Text, pub readonly checks: List<Check> }
 
 // A span's largest deflection under one case or combination, which is `at` from a member's start.
@@ -36,6 +36,12 @@ pub fn SpanChecks.governing(self) -> read Check {
   @checks[
     first_largest(@checks.map(check => if check.may_be_rounding { 0.0 } else { check.usage() }))
   ]
+}
+
+// Returns the span with just its checks under these names, or none if it has no such check.
+pub fn SpanChecks.narrowed(self, names: [Text]) -> SpanChecks? {
+  checks = @checks.filter(check => names.has(check.under))
+  if checks.is_empty() { none } else { SpanChecks { name: @name, checks } }
 }
 
 internal fn SpanChecks.new(

@@ -129,6 +129,18 @@ test "rounding chooses no place and no governing check, and excuses no failure" 
   expect not check_among([0.0, 2.0], 5.0).may_be_rounding
 }
 
+test "a narrowed span is judged by the checks that are left, and a tie keeps the span's order" {
+  usages: List<(Text, F64)> = [("low", 0.2), ("tied", 0.5), ("over", 2.0), ("half", 0.5 + 1e-10)]
+  checks = usages.map(((under, usage)) => Check { ..check_among([usage]), under })
+  span = SpanChecks { name: "S", checks }
+
+  eased = span.narrowed(["half", "tied", "low", "half"]) else panic("it has three of them")
+  expect eased.checks.map(check => check.under) == ["low", "tied", "half"]
+  expect eased.name == "S" and eased.governing().under == "tied" and eased.passes()
+  expect span.narrowed(["low", "over"])?.passes() == false
+  expect span.narrowed(["other"]) is none
+}
+
 // A point of a member: where it is, and how it has moved.
 data Spot { x: F64, y: F64, shift_x: F64, shift_y: F64 }
 Spot is vector
