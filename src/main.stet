@@ -1,10 +1,11 @@
-// frame [MODEL] [--json] [--divisions N] [--deflections]
+// frame [MODEL] [--json] [--divisions N] [--deflections] [--only NAME]...
 //
 // Analyzes the frame in a JSON model file with the library in frame/, and prints the results.
 import cli
 import io
 import json
 import system
+import ./choice { narrowed }
 import ./frame/analysis { Outcome, analyze }
 import ./frame/mistakes { InvalidModel }
 import ./frame/model { Model }
@@ -21,11 +22,12 @@ data Options {
   as_json: Bool,             // print JSON in place of tables
   divisions: Divisions = 1,  // also list the forces where each member is cut into N equal parts
   with_deflections: Bool,    // also list the movements along each member
+  only: List<cli.AnyText>,   // print just this case or combination, and its span checks
 }
 
 Options is cli.Cli {
   file as "MODEL", as_json as "--json", divisions as "--divisions N"
-  with_deflections as "--deflections"
+  with_deflections as "--deflections", only as "--only NAME"
 }
 
 table Exit    | code: u8 {
@@ -67,7 +69,7 @@ fn main() -> u8 {
   // Another program can trust the exit code: lost output never looks like an answer.
   claim not io.with_stdout failed _ or result == 4
   claim not io.with_stdout returned _
-    or if last analyze returned :solved(results) {
+    or if last narrowed returned :solved(results) {
       result == if results.spans.all(span => span.passes()) { 0 } else { 5 }
     } else {
       result == 1
@@ -81,13 +83,15 @@ fn main() -> u8 {
     }
   }
 
-  outcome = analyze(model) catch e {
+  chosen = options.only.map(name => name.text())
+  whole = analyze(model) catch e {
     return match e {
       InvalidModel(invalid) => complain(:bad_input, "{invalid}")
       Inaccurate(inaccurate) => complain(:inaccurate, "{inaccurate}")
     }
   }
 
+  outcome = narrowed(whole, chosen)
   report = report_of(outcome, options) catch e { return complain(:inaccurate, "{e}") }
   io.with_stdout(printer => printer(report)) catch e {
     return complain(:output_lost, "the output is incomplete: {e}")

@@ -8,6 +8,7 @@ const portal: Str = embed "../examples/portal.json"
 const sway: Str = embed "../examples/sway.json"
 const beam: Str = embed "../examples/beam.json"
 const joist: Str = embed "../examples/joist.json"
+const overhang: Str = embed "../examples/overhang.json"
 
 fn with_tool(scene: fn()) {
   scenarios.run(main, autostart: false, files: [("portal", portal), ("sway", sway)], scene)
@@ -259,6 +260,112 @@ test "a sag that floats can't hold exits with 3, if it's asked for" with scenari
     for options in ["--deflections", "--deflections --json"] {
       result = run_command(options, input: limp)
       expect result.exit_code == 3 and result.stdout.is_empty()
+    }
+  })
+}
+
+fn titles(tables: Str) -> List<Text> {
+  tables.lines().filter(line => line.starts_with("==")).map(line => "{line.trim_chars("=").trim()}")
+}
+
+// Each line of the tables, with one space between its cells.
+fn rows(tables: Str) -> List<Text> { tables.lines().map(line => line.words().list().join(" ")) }
+
+fn span_rows(tables: Str) -> List<Text> {
+  (_, some(checks)) = tables.cut_text("Span checks\n") else panic("there are no span checks")
+  copy rows(checks)[1..]
+}
+
+test "--only prints a combination with all its loads, and without its cases" with scenarios {
+  with_tool(() => {
+    result = run_command("--only service", input: overhang)
+    expect result.exit_code == 0 and titles(result.stdout) == ["Combination service"]
+    expect rows(result.stdout).has("A 0 27 0") and rows(result.stdout).has("B 0 27 0")
+    expect span_rows(result.stdout) == ["floor service -0.0151875 AB 3 0.0166667 0.91125 ok"]
+  })
+}
+
+test "--only prints each name once, in the model's order, and one of them governs" with scenarios {
+  options = "--only hoist --only live --only dead --only live"
+  with_tool(() => {
+    tables = run_command(options, input: overhang).stdout
+    expect titles(tables) == ["Case dead", "Case live", "Case hoist"]
+    expect span_rows(tables)
+      == ["floor live -0.0084375 AB 3 0.0166667 0.50625 ok", "tip hoist -0.0064 BC 2 0.016 0.4 ok"]
+
+    printed = run_command("{options} --json", input: overhang).stdout
+    report = json.parse(printed)
+    expect report.at("cases").items().map(case => "{case.at("name").text()}")
+      == ["dead", "live", "hoist"]
+    expect printed.contains(`"combinations":[]`)
+    floor = report.at("spans").item(0)
+    expect floor.at("checks").items().map(check => "{check.at("under").text()}") == ["dead", "live"]
+    expect floor.at("governing").text() == "live"
+  })
+}
+
+test "--only leaves the span checks out if no span has a chosen name" with scenarios {
+  options = `--only "ULS 1" --deflections --divisions 2`
+  with_tool(() => {
+    tables = run_command(options, input: overhang)
+    expect tables.exit_code == 0 and titles(tables.stdout) == ["Combination ULS 1"]
+    expect rows(tables.stdout).filter(row => row.starts_with("AB 3 "))
+      == ["AB 3 0 0 58.05", "AB 3 0 -0.0217688"]
+    expect not tables.stdout.contains("Span checks")
+
+    result = run_command("{options} --json", input: overhang)
+    expect result.exit_code == 0 and not result.stdout.contains("spans")
+    expect result.stdout.contains(`"cases":[]`)
+  })
+}
+
+test "--only exits with 5 just when a span fails under a chosen name" with scenarios {
+  strict = overhang.replace("360", "500")
+  with_tool(() => {
+    failed = run_command("--only service", input: strict)
+    expect failed.exit_code == 5
+    expect span_rows(failed.stdout) == ["floor service -0.0151875 AB 3 0.012 1.26562 FAILS"]
+
+    passed = run_command("--only dead", input: strict)
+    expect passed.exit_code == 0
+    expect span_rows(passed.stdout) == ["floor dead -0.00675 AB 3 0.012 0.5625 ok"]
+    expect run_command("--only hoist", input: strict).exit_code == 0
+  })
+}
+
+test "choosing every name is the same as leaving --only out" with scenarios {
+  every_name = `--only "ULS 1" --only live --only service --only hoist --only dead`
+  with_tool(() => {
+    for options in ["", "--json", "--deflections --divisions 3", "--json --deflections"] {
+      expect run_command("{options} {every_name}", input: overhang)
+        == run_command(options, input: overhang)
+    }
+  })
+}
+
+test "--only hides no instability, mistake or inaccuracy in the rest of the model" with scenarios {
+  hinged_tip = overhang.replace(`"end": "C"`, `"end": "C", "hinges": "end"`)
+  models: List<(Text, u8)> = [
+    (overhang.replace(`["x", "y"]`, `["y"]`), 1),
+    (hinged_tip.replace(`"fy": -6`, `"moment": 1`), 1),
+    (overhang.replace(`"joint": "C"`, `"joint": "D"`), 2),
+    (overhang.replace(`["hoist"]`, `["crane"]`), 2),
+    (overhang.replace("-5", "-1e308"), 3),
+  ]
+
+  with_tool(() => {
+    for (model, exit_code) in models {
+      result = run_command("--only dead", input: model)
+      expect result.exit_code == exit_code and result == run_command("", input: model)
+    }
+  })
+}
+
+test "--only takes any name that a model can have" with scenarios {
+  with_tool(() => {
+    for name in ["-X wind", "--json", "1.35D+1.5L, a/b=c", " Böe "] {
+      result = run_command("--only '{name}'", input: overhang.replace("ULS 1", name))
+      expect result.stdout.starts_with("== Combination {name} ==\n")
     }
   })
 }
