@@ -5,7 +5,7 @@ import cli
 import io
 import json
 import system
-import ./choice { narrowed }
+import ./choice { first_unknown, narrowed }
 import ./frame/analysis { Outcome, analyze }
 import ./frame/mistakes { InvalidModel }
 import ./frame/model { Model }
@@ -84,6 +84,10 @@ fn main() -> u8 {
   }
 
   chosen = options.only.map(name => name.text())
+  if first_unknown(chosen, model) is some(name) {
+    return complain(:bad_input, "--only: there's no case or combination named \"{name}\"")
+  }
+
   whole = analyze(model) catch e {
     return match e {
       InvalidModel(invalid) => complain(:bad_input, "{invalid}")

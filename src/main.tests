@@ -369,3 +369,25 @@ test "--only takes any name that a model can have" with scenarios {
     }
   })
 }
+
+fn unknown_choice(name: Str) -> CommandResult {
+  refusal(2, "--only: there's no case or combination named \"{name}\"")
+}
+
+test "--only refuses the first name that the model doesn't have, even if it's unstable"
+    with scenarios {
+  with_tool(() => {
+    expect run_command("--only service --only Live --only snow", input: overhang)
+      == unknown_choice("Live")
+    for name in ["", "floor", "dead "] {
+      expect run_command("--only '{name}'", input: overhang) == unknown_choice(name)
+    }
+
+    for model in [overhang.replace(`["x", "y"]`, `["y"]`), overhang.replace("-5", "-1e308")] {
+      expect run_command("--only snow", input: model) == unknown_choice("snow")
+    }
+
+    nameless = run_command("--only", input: overhang)
+    expect nameless.exit_code == 2 and nameless.stdout.is_empty()
+  })
+}
