@@ -61,6 +61,11 @@ assert report["combinations"][0]["reactions"] == reactions
 top = report["cases"][1]["members"][STORIES - 1]["movements"][-1]
 assert math.isclose(report["spans"][-1]["checks"][0]["deflection"], -top["x"])
 
+# One combination has the same digits by itself, and the span that fails isn't checked under it.
+storm = analyze(model, 0, "--deflections", "--divisions", "4", "--only", "storm")
+assert storm["cases"] == [] and storm["combinations"] == report["combinations"]
+assert [span["checks"] for span in storm["spans"]] == [span["checks"][1:] for span in report["spans"][:-1]]
+
 # With every member hinged, each floor slides by itself.
 mechanisms = analyze(tower("both"), 1)["mechanisms"]
 assert sorted(sorted((m["joint"], m["direction"]) for m in each["movements"]) for each in mechanisms) == sorted(
