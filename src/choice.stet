@@ -1,5 +1,6 @@
 // Picks out the cases and combinations that `--only` names.
 import ./frame/analysis { Outcome, Results }
+import ./frame/checks { SpanChecks }
 import ./frame/model { Model }
 
 // Returns the first of these names that's neither a case nor a combination.
@@ -14,6 +15,21 @@ pub fn first_unknown(names: [Text], model: Model) -> Text? {
 // It's the outcome that's narrowed and not the model, so a choice can't hide a mistake, or a case
 // that makes the frame unstable.
 pub fn narrowed(take outcome: Outcome, names: [Text]) -> Outcome {
+  claim if names.is_empty() or old outcome is :unstable(_) { identical(result, old outcome) }
+
+  // The chosen responses keep their order and every digit.
+  claim if not names.is_empty() and old outcome is :solved(whole) {
+    result is :solved(kept)
+      and identical(kept.cases, whole.cases.filter(it => names.has(it.name)))
+      and identical(kept.combinations, whole.combinations.filter(it => names.has(it.name)))
+  }
+
+  // No failure under a chosen name is lost, and none is made up.
+  claim if old outcome is :solved(whole) {
+    result is :solved(kept)
+      and kept.spans.all(span => span.passes()) == pass_under(whole.spans, names)
+  }
+
   if names.is_empty() { return outcome }
   match take outcome {
     :unstable(mechanisms) => :unstable(mechanisms)
@@ -22,5 +38,14 @@ pub fn narrowed(take outcome: Outcome, names: [Text]) -> Outcome {
       combinations: results.combinations.into_filtered(response => names.has(response.name)),
       spans: results.spans.filter_map(span => span.narrowed(names)),
     })
+  }
+}
+
+// Whether every check under these names passes. With no names, every check counts.
+pub spec fn pass_under(spans: [SpanChecks], names: [Text]) -> Bool {
+  every span in spans {
+    every check in span.checks {
+      if names.is_empty() or names.has(check.under) { check.passes() }
+    }
   }
 }

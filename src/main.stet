@@ -75,6 +75,9 @@ fn main() -> u8 {
       result == 1
     }
 
+  // What's narrowed is the analysis itself.
+  claim before narrowed(given, _) { last analyze returned found and identical(given, found) }
+
   options = cli.read<Options>("frame") catch e { return cli.report(e) }
   model = read_model(options.file) catch e {
     return match e {
