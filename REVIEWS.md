@@ -33,3 +33,55 @@ I saw each of these. They follow README.md or NOTES.md, but could hurt a user.
 - **Edges:** tied peaks and names with and without `--only`, a usage on both sides of its limit, the shortest members, and loads that cancel.
 - **Size:** a grid of 10,000 joints, a beam in 50,000 pieces, 7,986 mechanisms, a wheel of 1,000 spokes, 10,000 loads on a member, and 2,000 combinations on 10 bays and 40 storeys. Each took under six seconds. The last took 890 MB, even with `--only`.
 - **The library,** copied into a new project as README.md says, runs its example.
+
+## 2027-01-06, a second look, at 3f38cec
+
+Two bugs, both with joints that no member reaches. I found no wrong number and no panic. The bug above is still there.
+
+### Bug 1: a large frame with leftover joints takes minutes to be called unstable
+
+This Python prints README.md's tower, with a leftover joint at each member's end. That's what a drawing's export gives, if its ends are merged and the old joints aren't deleted.
+
+    import json
+    grid = [(i, j) for i in range(21) for j in range(201)]
+    ends = [((i, j - 1), (i, j)) for i, j in grid if j] + [((i - 1, j), (i, j)) for i, j in grid if i and j]
+    joint = lambda name, p: {"name": name, "x": 6 * p[0], "y": 3 * p[1]}
+    leftovers = [joint(f"old {k}.{e}", pair[e]) for k, pair in enumerate(ends) for e in (0, 1)]
+    print(json.dumps({
+        "joints": [joint(str(p), p) for p in grid] + leftovers,
+        "members": [{"name": f"m{k}", "start": str(a), "end": str(b), "ea": 2e6, "ei": 4e4} for k, (a, b) in enumerate(ends)],
+        "supports": [{"joint": str((i, 0)), "holds": ["x", "y", "rotation"]} for i in range(21)]}))
+
+**The right answer** is that each of the 16,400 leftovers moves in x and in y, and it should come in seconds. NOTES.md says that such a joint is free, whatever the rest of the frame does. With the leftovers deleted or pinned, the file takes 0.3 seconds.
+
+**The program** prints nothing for 235 seconds, and then reports 32,800 mechanisms. With just the first 1,000 leftovers it takes 12 seconds, and with 4,000 it takes 48. The grid of 10,000 joints takes 3 seconds by itself, and about four minutes with 2,000 unused joints. The tower with its members' ends never merged takes 146 seconds. The ticket's frame of ten bays and forty storeys, left unmerged, takes only one.
+
+### Bug 2: a pinned joint that's far away gets a sound frame refused as inaccurate
+
+This is a beam that's 6 long, at a map's coordinates, with one end settling. O is a datum at the origin, pinned so that it isn't called free.
+
+    {"joints": [{"name": "A", "x": 5412345, "y": 0}, {"name": "B", "x": 5412350.75, "y": 0},
+                {"name": "C", "x": 5412351, "y": 0}, {"name": "O", "x": 0, "y": 0}],
+     "members": [{"name": "AB", "start": "A", "end": "B", "ea": 1e6, "ei": 1e4},
+                 {"name": "BC", "start": "B", "end": "C", "ea": 1e6, "ei": 1e6}],
+     "supports": [{"joint": "A", "holds": ["x", "y"]}, {"joint": "C", "holds": ["y"]}, {"joint": "O", "holds": ["x", "y"]}],
+     "cases": [{"name": "sink", "settlements": [{"joint": "C", "direction": "y", "amount": -0.01}]}]}
+
+**The right answer** is that the beam turns by -0.00166667 and carries no force, as the program says without O. O touches nothing and has no load. NOTES.md has refusals begin where stiffnesses are about 20 powers of ten apart, and these are under 7 apart.
+
+**The program** exits with 3, and says that the frame "is nearly a mechanism or its numbers are too far apart in size". It says the same of a uniform beam there in 30 equal pieces. It's rare: see the counts below.
+
+### For the owner to decide
+
+I saw both of these. They follow README.md or NOTES.md, but could hurt a user.
+
+1. **Should a support that no member reaches be pointed out?** Run one member from a pin at 0 to a roller at 12, with `wy` -4, and put a pinned joint at 6 without cutting the member. The command exits with 0, and gives that support a reaction of 0, where it would take 30 if it were joined. The moment there is 72, where it would be -18.
+2. **Should a span that runs over a support be pointed out?** Take a continuous beam of two bays of 6, with `ei` 1e4, `wy` -40 and a limit of 360. One bay `FAILS` with a usage of 1.68. Both bays as one span are `ok` at 0.84, with the same deflection, since twice as much is allowed.
+
+### What I tried
+
+- **False refusals, on 9,000 ordinary structures:** portals, trusses, three-hinged arches, beams and storeyed frames, in meters and millimeters, at the origin and on a map. They had rigid parts, settlements alone or with loads, loads on supports and loads that cancel. None was called unstable. 48 were called inaccurate, and all of those had bug 2's far joint, which about one in eight had.
+- **The same frame listed differently:** 4,000 random frames, with some stiffnesses raised by up to 16 powers of ten. None was called inaccurate. I shuffled the 2,352 sound ones and added a far pinned joint. Then 35 were refused, some with loads and no settlement, and the rest kept their movements and reactions to a millionth.
+- **The library, from another project:** `section` and `movement` on both sides of a load, at the ends, off the member and with no `ei`. Also a span that runs backwards, unknown names, a million divisions, and NaN or infinity as a distance, stiffness, factor or limit.
+- **Text:** repeated factors, keys that repeat through an escape, numbers of 400 digits, deep nesting, an empty model, and wide, invisible or control characters in names. Also a linked file, a folder, `--only=NAME`, and options that are repeated or cut short.
+- **Size:** a fan of 300 cables, a moving load with 20,000 cases and 19,000 combinations, 840 spans under 200 combinations, and a sine load in 2,000 strips, whose sag matches the formula. Each took under ten seconds. So did the ticket's frame with `--divisions 20 --deflections`, which took 1.2 GB.
