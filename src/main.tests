@@ -319,17 +319,53 @@ test "--only leaves the span checks out if no span has a chosen name" with scena
   })
 }
 
-test "--only exits with 5 just when a span fails under a chosen name" with scenarios {
-  strict = overhang.replace("360", "500")
-  with_tool(() => {
-    failed = run_command("--only service", input: strict)
-    expect failed.exit_code == 5
-    expect span_rows(failed.stdout) == ["floor service -0.0151875 AB 3 0.012 1.26562 FAILS"]
+// The name, the usage and the result of each check that the JSON has for the first span.
+fn first_checks(printed: Str) -> List<Text> {
+  report = json.parse(printed)
+  report.at("spans").item(0).at("checks").items().map(check => {
+    "{check.at("under").text()} {check.at("usage").float().round_to(9)} {check.at("passes").bool()}"
+  })
+}
 
-    passed = run_command("--only dead", input: strict)
+test "--only shows a span that fails under any name, and exits with 5" with scenarios {
+  strict = overhang.replace("360", "500")
+  failure = "floor service -0.0151875 AB 3 0.012 1.26562 FAILS"
+  with_tool(() => {
+    for name in ["service", "dead", "ULS 1"] {
+      result = run_command("--only '{name}'", input: strict)
+      expect result.exit_code == 5 and span_rows(result.stdout) == [failure]
+      expect titles(result.stdout) is [title] and title.ends_with(name)
+    }
+
+    hoist = run_command("--only hoist", input: strict)
+    expect hoist.exit_code == 5
+    expect span_rows(hoist.stdout) == [failure, "tip hoist -0.0064 BC 2 0.016 0.4 ok"]
+
+    dead = run_command("--only dead --json", input: strict)
+    expect dead.exit_code == 5
+    expect dead.stdout.contains(`"name":"floor","passes":false,"governing":"service"`)
+    expect first_checks(dead.stdout) == ["dead 0.5625 true", "service 1.265625 false"]
+    expect first_checks(run_command("--only 'ULS 1' --json", input: strict).stdout)
+      == ["service 1.265625 false"]
+  })
+}
+
+test "--only keeps every check that fails, and no other that wasn't chosen" with scenarios {
+  strict = overhang.replace("360", "800").replace("125", "400")
+  with_tool(() => {
+    failed = run_command("--only dead", input: strict)
+    expect failed.exit_code == 5
+    expect span_rows(failed.stdout) == [
+      "floor service -0.0151875 AB 3 0.0075 2.025 FAILS",
+      "tip hoist -0.0064 BC 2 0.005 1.28 FAILS",
+    ]
+
+    expect first_checks(run_command("--only dead --json", input: strict).stdout)
+      == ["dead 0.9 true", "live 1.125 false", "service 2.025 false"]
+
+    passed = run_command("--only dead", input: overhang)
     expect passed.exit_code == 0
-    expect span_rows(passed.stdout) == ["floor dead -0.00675 AB 3 0.012 0.5625 ok"]
-    expect run_command("--only hoist", input: strict).exit_code == 0
+    expect span_rows(passed.stdout) == ["floor dead -0.00675 AB 3 0.0166667 0.405 ok"]
   })
 }
 
