@@ -1,6 +1,5 @@
 // Picks out the cases and combinations that `--only` names.
 import ./frame/analysis { Outcome, Results }
-import ./frame/checks { SpanChecks }
 import ./frame/model { Model }
 
 // Returns the first of these names that's neither a case nor a combination.
@@ -24,10 +23,13 @@ pub fn narrowed(take outcome: Outcome, names: [Text]) -> Outcome {
       and identical(kept.combinations, whole.combinations.filter(it => names.has(it.name)))
   }
 
-  // No failure under a chosen name is lost, and none is made up.
+  // Whatever is chosen, no failure is lost, and none is made up.
   claim if old outcome is :solved(whole) {
     result is :solved(kept)
-      and kept.spans.all(span => span.passes()) == pass_under(whole.spans, names)
+      and kept.spans.all(span => span.passes()) == whole.spans.all(span => span.passes())
+      and every span in whole.spans {
+        span.passes() or any shown in kept.spans { shown.name == span.name and not shown.passes() }
+      }
   }
 
   if names.is_empty() { return outcome }
@@ -38,14 +40,5 @@ pub fn narrowed(take outcome: Outcome, names: [Text]) -> Outcome {
       combinations: results.combinations.into_filtered(response => names.has(response.name)),
       spans: results.spans.filter_map(span => span.narrowed(names)),
     })
-  }
-}
-
-// Whether every check under these names passes. With no names, every check counts.
-pub spec fn pass_under(spans: [SpanChecks], names: [Text]) -> Bool {
-  every span in spans {
-    every check in span.checks {
-      if names.is_empty() or names.has(check.under) { check.passes() }
-    }
   }
 }

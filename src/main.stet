@@ -68,15 +68,18 @@ fn complain(exit: Exit, message: Str) -> u8 {
 fn main() -> u8 {
   // Another program can trust the exit code: lost output never looks like an answer.
   claim not io.with_stdout failed _ or result == 4
+
+  // It goes by all of the model's checks, whatever is printed.
   claim not io.with_stdout returned _
-    or if last narrowed returned :solved(results) {
+    or if last analyze returned :solved(results) {
       result == if results.spans.all(span => span.passes()) { 0 } else { 5 }
     } else {
       result == 1
     }
 
-  // What's narrowed is the analysis itself.
+  // What's narrowed is the analysis itself, and what's left of it is reported.
   claim before narrowed(given, _) { last analyze returned found and identical(given, found) }
+  claim before report_of(given, _) { last narrowed returned kept and identical(given, kept) }
 
   options = cli.read<Options>("frame") catch e { return cli.report(e) }
   model = read_model(options.file) catch e {
