@@ -2,7 +2,7 @@
 
 ## Open questions about the spec
 
-- Should `--only` warn of a span that fails under a name that wasn't chosen? For now it doesn't. The span checks narrow, so `ok`, `passes` and the exit code speak for just the chosen names, and a model that exits with 5 can exit with 0 under `--only`.
+None.
 
 ## Rules that must always hold
 
@@ -16,7 +16,7 @@
 8. A huge value in one part of my frame doesn't make the tables show an ordinary one elsewhere as 0.
 9. A sliver of a member is pointed out by name, and never gets my frame called unstable.
 10. A point along a member moves just as a joint there would, if I cut the member and joined it rigidly.
-11. No point of a span deflects by more than its check says, so a span that's over its limit never passes.
+11. No point of a span deflects by more than its check says, so a span that's over its limit never passes. I'm told of it, whatever I choose to print.
 12. Asking for deflections or checks changes no other number.
 13. A case or combination that I choose with `--only` has exactly the numbers that it has without the option.
 14. Choosing every name gives the same output as leaving `--only` out.

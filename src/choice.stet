@@ -10,9 +10,9 @@ pub fn first_unknown(names: [Text], model: Model) -> Text? {
   })
 }
 
-// Keeps just the responses and the span checks under these names, or everything if there are none.
-// It's the outcome that's narrowed and not the model, so a choice can't hide a mistake, or a case
-// that makes the frame unstable.
+// Keeps the responses and the span checks under these names, along with every check that fails, or
+// everything if there are no names. It's the outcome that's narrowed and not the model, so a choice
+// can't hide a mistake, or a case that makes the frame unstable.
 pub fn narrowed(take outcome: Outcome, names: [Text]) -> Outcome {
   claim if names.is_empty() or old outcome is :unstable(_) { identical(result, old outcome) }
 

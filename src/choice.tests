@@ -5,19 +5,29 @@ import ./frame/model { Span }
 import ./json_report { json_report }
 import ./text_report { text_report }
 
-// What an engineer would do without the option: delete the rest from the model and from its spans,
-// and skip over the cases that had to stay for a combination's sake.
+// What an engineer would do without the option: delete the other names from each span that passes
+// under them, and skip over the other cases and combinations.
 fn by_hand(take model: Model, names: [Text]) -> Outcome {
-  model.combinations.retain(combination => names.has(combination.name))
-  if model.combinations.is_empty() { model.cases.retain(case => names.has(case.name)) }
-  for edit span in model.spans { span.under.retain(name => names.has(name)) }
+  :solved(whole) = analyze(model) else panic("it's unstable")
+  for i, span in whole.spans {
+    failing = span.checks.filter(check => check.usage() > 1.0).map(check => check.under)
+    model.spans[i].under.retain(name => names.has(name) or failing.has(name))
+  }
+
   model.spans.retain(span => not span.under.is_empty())
+  needed = model.spans.flat_map(span => span.under) + names
+  model.combinations.retain(combination => needed.has(combination.name))
+  if model.combinations.is_empty() { model.cases.retain(case => needed.has(case.name)) }
 
   :solved(results) = analyze(model) else panic("it's unstable")
-  :solved(Results { ..results, cases: results.cases.filter(case => names.has(case.name)) })
+  :solved(Results {
+    cases: results.cases.filter(response => names.has(response.name)),
+    combinations: results.combinations.filter(response => names.has(response.name)),
+    spans: results.spans,
+  })
 }
 
-test "any choice prints what a model with just those names would" (seed: u32) {
+test "any choice prints what a model with just those names and its failures would" (seed: u32) {
   var rng = random.new(seed), model = draw_sound_model(edit rng)
   for i in 0..3 {
     var span = Span { ..draw_span(model, edit rng), name: "S{i}" }

@@ -22,7 +22,7 @@ data Options {
   as_json: Bool,             // print JSON in place of tables
   divisions: Divisions = 1,  // also list the forces where each member is cut into N equal parts
   with_deflections: Bool,    // also list the movements along each member
-  only: List<cli.AnyText>,   // print just this case or combination, and its span checks
+  only: List<cli.AnyText>,   // print just this case or combination, and any check that fails
 }
 
 Options is cli.Cli {

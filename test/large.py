@@ -61,10 +61,11 @@ assert report["combinations"][0]["reactions"] == reactions
 top = report["cases"][1]["members"][STORIES - 1]["movements"][-1]
 assert math.isclose(report["spans"][-1]["checks"][0]["deflection"], -top["x"])
 
-# One combination has the same digits by itself, and the span that fails isn't checked under it.
-storm = analyze(model, 0, "--deflections", "--divisions", "4", "--only", "storm")
+# One combination has the same digits by itself, and the span that fails under wind is still shown.
+storm = analyze(model, 5, "--deflections", "--divisions", "4", "--only", "storm")
 assert storm["cases"] == [] and storm["combinations"] == report["combinations"]
-assert [span["checks"] for span in storm["spans"]] == [span["checks"][1:] for span in report["spans"][:-1]]
+assert [span["checks"] for span in storm["spans"][:-1]] == [span["checks"][1:] for span in report["spans"][:-1]]
+assert storm["spans"][-1] == report["spans"][-1]
 
 # With every member hinged, each floor slides by itself.
 mechanisms = analyze(tower("both"), 1)["mechanisms"]

@@ -38,18 +38,19 @@ pub fn SpanChecks.governing(self) -> read Check {
   ]
 }
 
-// Returns the span with just its checks under these names, or none if it has no such check.
+// Returns the span with just its checks that are under these names or that fail, or none if it has
+// no such check.
 pub fn SpanChecks.narrowed(self, names: [Text]) -> SpanChecks? {
-  claim (result is none) == every check in @checks { not names.has(check.under) }
+  claim (result is none) == every check in @checks { not names.has(check.under) and check.passes() }
   claim if result is some(span) {
-    span.name == @name and identical(span.checks, @checks.filter(check => names.has(check.under)))
+    span.name == @name
+      and identical(span.checks, @checks.filter(it => names.has(it.under) or not it.passes()))
   }
 
-  // No failure under one of the names is lost, and none is made up.
-  claim (result is some(span) and not span.passes())
-    == any check in @checks { names.has(check.under) and not check.passes() }
+  // No failure is lost, and none is made up.
+  claim (result is some(span) and not span.passes()) == not @passes()
 
-  checks = @checks.filter(check => names.has(check.under))
+  checks = @checks.filter(check => names.has(check.under) or not check.passes())
   if checks.is_empty() { none } else { SpanChecks { name: @name, checks } }
 }
 

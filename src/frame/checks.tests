@@ -129,16 +129,20 @@ test "rounding chooses no place and no governing check, and excuses no failure" 
   expect not check_among([0.0, 2.0], 5.0).may_be_rounding
 }
 
-test "a narrowed span is judged by the checks that are left, and a tie keeps the span's order" {
+test "a narrowed span keeps its failures, and a tie keeps the span's order" {
   usages: List<(Text, F64)> = [("low", 0.2), ("tied", 0.5), ("over", 2.0), ("half", 0.5 + 1e-10)]
   checks = usages.map(((under, usage)) => Check { ..check_among([usage]), under })
-  span = SpanChecks { name: "S", checks }
-
-  eased = span.narrowed(["half", "tied", "low", "half"]) else panic("it has three of them")
+  sound = SpanChecks { name: "S", checks: checks.filter(check => check.under != "over") }
+  eased = sound.narrowed(["half", "tied", "low", "half"]) else panic("it has three of them")
   expect eased.checks.map(check => check.under) == ["low", "tied", "half"]
   expect eased.name == "S" and eased.governing().under == "tied" and eased.passes()
-  expect span.narrowed(["low", "over"])?.passes() == false
-  expect span.narrowed(["other"]) is none
+  expect sound.narrowed(["other"]) is none
+
+  span = SpanChecks { name: "S", checks }
+  failed = span.narrowed(["half", "low"]) else panic("it has two of them")
+  expect failed.checks.map(check => check.under) == ["low", "over", "half"]
+  expect failed.governing().under == "over"
+  expect span.narrowed([each("low", "over", "other")])?.passes() == false
 }
 
 // A point of a member: where it is, and how it has moved.
