@@ -235,6 +235,30 @@ test "a sliver exits with 2, and is named" with scenarios {
   })
 }
 
+// A beam from A to C, with a prop at B that isn't joined to it.
+const propped: Str = `{"joints": [{"name": "A", "x": 0, "y": 0}, {"name": "B", "x": 6, "y": 0},`
+  + `{"name": "C", "x": 12, "y": 0}],`
+  + `"members": [{"name": "AC", "start": "A", "end": "C", "ea": 1e6, "ei": 1e4}],`
+  + `"supports": [{"joint": "A", "holds": ["x", "y"]}, {"joint": "C", "holds": ["y"]},`
+  + `{"joint": "B", "holds": ["y", "x"]}],`
+  + `"cases": [{"name": "dead", "distributed_loads": [{"member": "AC", "wy": -4}]}]}`
+
+test "a support that's on a member but isn't joined to it exits with 2" with scenarios {
+  models = [
+    propped.replace(`["y", "x"]`, `["x", "y"]`),
+    propped.replace(`["y", "x"]`, `["y"]`),
+    propped.replace(`"x": 6, "y": 0`, `"x": 6, "y": 0.01`),
+    propped.replace(`"x": 6`, `"x": 12`),
+  ]
+
+  with_tool(() => {
+    for model in models {
+      expect run_command("", input: model)
+        == refusal(2, `the support at "B": it's on "AC", but no member is joined to it`)
+    }
+  })
+}
+
 test "a field or a factor that's given twice is refused, since one would be dropped"
     with scenarios {
   with_tool(() => {

@@ -392,6 +392,20 @@ test "a short member that's no sliver is solved, however far off a joint with no
   expect response.moved("B")[0].round_to(7) == 0.0187172
 }
 
+test "a prop takes nothing if it's clear of the beam, and its share once it's joined" {
+  (prop, members, shares): ((F64, F64), List<Str>, List<F64>) = each(
+    ((6.0, 0.02), ["AC"], [24.0, 0.0, 24.0]),
+    ((13.0, 0.0), ["AC"], [24.0, 0.0, 24.0]),
+    ((6.0, 0.0), ["AB", "BC"], [9.0, 30.0, 9.0]),
+  )
+
+  frame = steel_frame([(0.0, 0.0), prop, (12.0, 0.0)], members, [pin("A"), pin("B"), roller("C")])
+  distributed_loads = members.map(name => DistributedLoad { member: name, wy: -4.0 })
+  response = respond(frame, LoadCase { name: "load", distributed_loads })
+  expect_near(response.reactions.map(reaction => reaction.fy), shares)
+  if response.member("AB") is some(bay) { expect_near([bay.end.moment], [-18.0]) }
+}
+
 // Returns what's wrong with these loads, on a simply supported beam that's 4 long.
 fn complaint(cases: [LoadCase], combinations: [Combination] = []) -> Text {
   _ = analyze(Model { ..beam(4.0, [pin("A"), roller("B")]), cases, combinations }) catch e {
