@@ -34,6 +34,25 @@ pub fn draw_frame(edit rng: Rng) -> Model {
   model
 }
 
+// The first supported joint that's on a member though none reaches it, and its first such member.
+// This tries every pair, and shares nothing with the library.
+pub fn forgotten_support(model: Model) -> (Text, Text)? {
+  for joint in model.joints {
+    if not model.supports.any(support => support.joint == joint.name) { continue }
+    if model.members.any(it => it.start == joint.name or it.end == joint.name) { continue }
+    for member in model.members {
+      (a, b) = (model.joints[position(member.start)], model.joints[position(member.end)])
+      (run, rise, x, y) = (b.x - a.x, b.y - a.y, joint.x - a.x, joint.y - a.y)
+      share = ((x * run + y * rise) / (run * run + rise * rise)).clamp(0.0, 1.0)
+      if 1000.0 * (x - share * run).hypot(y - share * rise) <= run.hypot(rise) {
+        return (joint.name, member.name)
+      }
+    }
+  }
+
+  none
+}
+
 // A case with every kind of load. A joint gets a moment only if a member there isn't hinged.
 pub fn draw_case(name: Str, frame: Model, edit rng: Rng) -> LoadCase {
   var case = LoadCase { name }
