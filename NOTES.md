@@ -12,7 +12,7 @@ None.
 4. A sound frame isn't called unstable because all the members at a joint are hinged, or because some members are far stiffer than others.
 5. Movements and forces are those of the linear stiffness method, and a settled support moves by just the amount that I stated.
 6. A combination's results are its cases' results, scaled and added.
-7. A mistake in my model is pointed out. No load is ever silently dropped.
+7. A mistake in my model is pointed out. No load is ever silently dropped, and nor is a support that stands on a member with nothing joined to it.
 8. A huge value in one part of my frame doesn't make the tables show an ordinary one elsewhere as 0.
 9. A sliver of a member is pointed out by name, and never gets my frame called unstable.
 10. A point along a member moves just as a joint there would, if I cut the member and joined it rigidly.
@@ -34,6 +34,7 @@ None.
 - With settlements and no loads, the balance is measured against the reactions plus the force that would move the softest member that far, if it were as long as the frame.
 - Members are joined only at their ends, even where they cross. Two joints may share a position, but a member's two ends may not.
 - Of several slivers, the first in the model's order is named, with its length and the shortest that's allowed. Any other mistake in a joint or a member comes first, and like any mistake, a sliver comes before a report of instability.
+- A support that isn't joined is pointed out after any other mistake in a joint, a member or a support, and before one in a case. One that's over the thousandth by no more than the rounding of the coordinates is a mistake too.
 - A joint has at most one support. Loads and settlements that name the same place add up.
 - Names can't be blank or repeated, and a case and a combination can't share one. An unknown field in a model file is an error.
 - A distance within a billionth of a member's length from its end counts as that end.

@@ -1,6 +1,8 @@
 import random { Rng }
 import ./frame/analysis { analyze }
-import ./frame/drawn { draw_case, draw_frame, draw_sound_model, draw_span, position }
+import ./frame/drawn {
+  clear_supports, draw_case, draw_frame, draw_sound_model, draw_span, position,
+}
 import ./frame/model {
   Combination, DistributedLoad, Hinges, Joint, JointLoad, LoadCase, Member, Model, PointLoad,
   Settlement, Span, Support,
@@ -208,6 +210,7 @@ fn draw_loaded_frame(edit rng: Rng) -> Model {
   loop {
     var model = draw_frame(edit rng)
     model.supports = [fixed("0")] + model.supports.filter(support => support.joint != "0")
+    clear_supports(edit model)
     if analyze(model) is :unstable(_) { continue }
     model.cases = [draw_case("load", model, edit rng)]
     return model
@@ -224,6 +227,7 @@ fn draw_rigid_joint(model: Model, edit rng: Rng) -> Joint {
 fn Model.add_arm(edit self, name: Str, root: Joint, offset: (F64, F64), ea: F64, ei: F64) {
   @joints.push(Joint { name, x: root.x + offset.0, y: root.y + offset.1 })
   @members.push(Member { name, start: root.name, end: name, ea, ei })
+  clear_supports(edit self)
 }
 
 // Whether two rows have the same name and numbers, but for the rounding of their last digits.

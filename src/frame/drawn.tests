@@ -9,6 +9,7 @@ import ./model {
 // Each joint's and member's name is its position.
 pub fn position(name: Str) -> Size { Size(name.to_int() else panic("it's not a drawn name")) }
 
+// A frame that has no mistake, but may be unstable.
 pub fn draw_frame(edit rng: Rng) -> Model {
   var model = Model { joints: [], members: [] }
   for i, spot in rng.sample(List.filled_by(16, i => i), Size(rng.between(2, 6))) {
@@ -31,7 +32,17 @@ pub fn draw_frame(edit rng: Rng) -> Model {
     })
   }
 
+  clear_supports(edit model)
   model
+}
+
+// Moves each support that would be refused as not joined out of the members' way.
+pub fn clear_supports(edit model: Model) {
+  while forgotten_support(model) is some((joint, _)) { model.joints[position(joint)].y += 4.0 }
+}
+
+fn joint_named(model: Model, name: Str) -> Joint {
+  model.joints.first_where(joint => joint.name == name) else panic("there's no such joint")
 }
 
 // The first supported joint that's on a member though none reaches it, and its first such member.
@@ -41,7 +52,7 @@ pub fn forgotten_support(model: Model) -> (Text, Text)? {
     if not model.supports.any(support => support.joint == joint.name) { continue }
     if model.members.any(it => it.start == joint.name or it.end == joint.name) { continue }
     for member in model.members {
-      (a, b) = (model.joints[position(member.start)], model.joints[position(member.end)])
+      (a, b) = (joint_named(model, member.start), joint_named(model, member.end))
       (run, rise, x, y) = (b.x - a.x, b.y - a.y, joint.x - a.x, joint.y - a.y)
       share = ((x * run + y * rise) / (run * run + rise * rise)).clamp(0.0, 1.0)
       if 1000.0 * (x - share * run).hypot(y - share * rise) <= run.hypot(rise) {

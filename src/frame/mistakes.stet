@@ -16,6 +16,7 @@ pub type Mistake =
   | sliver(length: F64, shortest: F64)
   | second_support
   | holds_nothing
+  | unjoined(member: Text)
   | off_member(name: Text, distance: F64, length: F64)
   | backward_load(member: Text)
   | not_held(joint: Text, direction: Direction)
@@ -45,6 +46,7 @@ fn Mistake.message(self) -> Text {
       "it's only {length} long, and the shortest that's allowed in this frame is {shortest}"
     :second_support => "that joint already has a support"
     :holds_nothing => "it must hold at least one direction"
+    :unjoined(member) => "it's on \"{member}\", but no member is joined to it"
     :off_member(name, distance, length) => "{distance} isn't on \"{name}\", which is {length} long"
     :backward_load(member) => "a load on \"{member}\" must end after it begins"
     :not_held(joint, direction) =>

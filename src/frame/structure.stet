@@ -2,12 +2,14 @@
 import ./mistakes { Mistake, add_name, checking, finite, positive }
 import ./model { Direction, Hinges, Joint, Member, Model, Support }
 import ./stated { is_held_by }
+import ./unjoined { first_unjoined }
 
 internal type Structure {
   pub readonly joints: List<Joint> = [],
   pub readonly bars: List<Bar> = [],
-  pub readonly is_held: List<Bool> = [],  // for each freedom, whether a support holds it
-  pub readonly shortest: F64 = 0.0,       // the least length that a member may have
+  pub readonly is_held: List<Bool> = [],     // for each freedom, whether a support holds it
+  pub readonly is_reached: List<Bool> = [],  // for each joint, whether a member ends there
+  pub readonly shortest: F64 = 0.0,          // the least length that a member may have
   joint_positions: Map<Text, Size> = Map(),
   bar_positions: Map<Text, Size> = Map(),
 }
@@ -89,6 +91,7 @@ internal fn Structure.new(model: Model) -> Structure {
     checking("the support at", support.joint, () => structure.add_support(support))
   }
 
+  structure.refuse_unjoined_supports()
   structure
 }
 
@@ -163,6 +166,7 @@ fn Structure.add_joint(edit self, joint: Joint) {
   add_name(edit @joint_positions, joint.name)
   @joints.push(checked)
   @is_held.grow_by(3, false)
+  @is_reached.push(false)
 }
 
 fn Structure.add_member(edit self, member: Member) {
@@ -186,6 +190,9 @@ fn Structure.add_member(edit self, member: Member) {
     ei: if needs_no_ei { 0.0 } else { positive(member.ei, "ei") },
     hinges: member.hinges,
   })
+
+  @is_reached[start] = true
+  @is_reached[end] = true
 }
 
 // A millionth of the frame's size. Halves are measured, so that it can't overflow.
@@ -221,4 +228,9 @@ fn Structure.add_support(edit self, support: Support) {
   if @is_supported(joint) { fail Mistake.second_support }
   if support.holds.is_empty() { fail Mistake.holds_nothing }
   for direction in support.holds { @is_held[freedom(joint, direction)] = true }
+}
+
+fn Structure.refuse_unjoined_supports(self) {
+  (joint, bar) = first_unjoined(self) else return
+  checking("the support at", @joints[joint].name, () => { fail Mistake.unjoined(@bars[bar].name) })
 }
