@@ -95,6 +95,29 @@ test "a load at the tip is accepted, though rounding has shortened the member" {
   expect_near(respond(frame, load).held("A"), [0.0, 5.0, 1.0])
 }
 
+fn bracket(from: F64, to: F64) -> Model {
+  steel_frame([(from, 0.0), (to, 0.0)], ["AB"], [fixed("A")])
+}
+
+test "at a map's coordinates, a load on a bracket's tip is accepted, and one beyond it isn't" {
+  frame = bracket(5412345.2, 5412345.6)
+  point = PointLoad { member: "AB", at: 0.4, fy: -1.0 }
+  (case, wanted): (LoadCase, List<F64>) = each(
+    (at_point(point), [0.0, 1.0, 0.4]),
+    (along(DistributedLoad { member: "AB", wy: -10.0, to: 0.4 }), [0.0, 4.0, 0.8]),
+  )
+
+  expect respond(frame, case).held("A").map(value => value.round_to(7)) == wanted
+  expect respond(frame, at_point(PointLoad { ..point, at: 0.400001 })) fails InvalidModel { .. }
+}
+
+test "at a map's coordinates, a load on a bracket's tip gives it no third row" {
+  load = at_point(PointLoad { member: "AB", at: 0.3, fy: -1.0 })
+  sections = respond(bracket(5412345.1, 5412345.4), load).members[0].sections()
+  expect sections.map(it => (it.at.round_to(7), it.shear.round_to(7)))
+    == [(0.0, 1.0), (0.3, 1.0), (0.3, 0.0)]
+}
+
 test "a support that sinks or turns bends a beam with fixed ends" {
   frame = beam(5.0, [fixed("A"), fixed("B")])
   sunk = respond(frame, settling("B", :y, -0.01))
