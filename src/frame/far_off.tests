@@ -1,0 +1,77 @@
+// Brackets that are written in whole millimeters, far from the origin, against the same ones on it.
+import random { Rng }
+import ./analysis { analyze }
+import ./mistakes { InvalidModel }
+import ./model { DistributedLoad, LoadCase, Model, PointLoad }
+import ./response { Response }
+import ./samples { fixed, steel_frame }
+
+// `length` is as it's written, and `farthest` is about the size of the far one's coordinates.
+data Brackets { near: Model, far: Model, length: F64, farthest: F64 }
+
+fn meters(millimeters: F64) -> F64 { millimeters / 1000.0 }
+
+fn draw_brackets(edit rng: Rng) -> Brackets {
+  triangles = [(1.0, 0.0, 1.0), (0.0, 1.0, 1.0), (3.0, 4.0, 5.0), (12.0, -5.0, 13.0)]
+  (run, rise, length) = triangles[rng.below(4)]
+  scale = 10.0.pow(1.0 + 2.0 * rng.float()).round().copysign(rng.float() - 0.5)
+  x = 10.0.pow(6.0 + 6.0 * rng.float()).round().copysign(rng.float() - 0.5)
+  y = 10.0.pow(6.0 + 6.0 * rng.float()).round().copysign(rng.float() - 0.5)
+  [near, far] = [(0.0, 0.0), (x, y)].map(((across, up)) => {
+    tip = (meters(across + scale * run), meters(up + scale * rise))
+    steel_frame([(meters(across), meters(up)), tip], ["AB"], [fixed("A")])
+  }) else panic("there are two")
+
+  Brackets { near, far, length: meters(length * scale.abs()), farthest: meters(x.hypot(y)) }
+}
+
+fn respond(frame: Model, places: [F64], stretches: [(F64, F64)]) -> Response {
+  case = LoadCase {
+    name: "load",
+    point_loads: places.map(at => PointLoad { member: "AB", at, fy: -1.0, axes: :local }),
+    distributed_loads: stretches.map(((from, to)) => {
+      DistributedLoad { member: "AB", from, to, wy: -1.0, axes: :local }
+    }),
+  }
+
+  :solved(results) = analyze(Model { ..frame, cases: [case] }) else panic("it's unstable")
+  results.cases[0]
+}
+
+test "loads on a bracket give the same rows wherever it stands" (seed: u32) {
+  var rng = random.new(seed)
+  Brackets { near, far, length, .. } = draw_brackets(edit rng)
+  places = [0.0, length / 2.0, length]
+  whole = [(0.0, length)]
+  (found, wanted) = (respond(far, places, whole), respond(near, places, whole))
+
+  rows = found.members[0].sections(4)
+  expect rows.size == wanted.members[0].sections(4).size
+  for i, row in wanted.members[0].sections(4) {
+    expect (rows[i].at - row.at).abs() < 1e-6 and (rows[i].shear - row.shear).abs() < 1e-6
+    expect (rows[i].moment - row.moment).abs() < 1e-5
+  }
+
+  // The library finds the tip by its written distance too.
+  shape = found.shapes()[0]
+  expect found.members[0].section(length, :after) == found.members[0].end
+  expect shape.movement(length) == shape.movements().last()
+}
+
+test "a narrow strip of load at a bracket's tip is accepted wherever it stands" (seed: u32) {
+  var rng = random.new(seed)
+  Brackets { far, length, .. } = draw_brackets(edit rng)
+  width = length * 10.0.pow(-8.5 + 4.0 * rng.float())
+  shear = respond(far, [], [(length - width, length)]).members[0].start.shear
+  expect 0.0 < shear < 3.0 * width
+}
+
+test "a load that's off a bracket by more than rounding is refused wherever it stands" (seed: u32) {
+  var rng = random.new(seed)
+  Brackets { far, length, farthest, .. } = draw_brackets(edit rng)
+  for at in [-2e-9 * length, length + 2e-9 * length + 1e-15 * farthest] {
+    expect respond(far, [at], []) fails InvalidModel { mistake: :off_member(_, _, _), .. }
+  }
+
+  expect respond(far, [], [(length, length)]) fails InvalidModel { mistake: :backward_load(_), .. }
+}
