@@ -20,6 +20,7 @@ None.
 12. Asking for deflections or checks changes no other number.
 13. A case or combination that I choose with `--only` has exactly the numbers that it has without the option.
 14. Choosing every name gives the same output as leaving `--only` out.
+15. A load on a member, by the coordinates that I wrote, is accepted wherever the frame stands.
 
 ## Other rules
 
@@ -37,7 +38,7 @@ None.
 - A support that isn't joined is pointed out after any other mistake in a joint, a member or a support, and before one in a case. One that's over the thousandth by no more than the rounding of the coordinates is a mistake too.
 - A joint has at most one support. Loads and settlements that name the same place add up.
 - Names can't be blank or repeated, and a case and a combination can't share one. An unknown field in a model file is an error.
-- A distance within a billionth of a member's length from its end counts as that end.
+- A distance within a billionth of a member's length from its end counts as that end. At the far end, so does one that the rounding of the coordinates could account for too, which is about 2e-16 of their size. A distance that's over a thousandth of the length inside the member is never moved, and a distributed load that lies wholly within that rounding keeps the width between its `from` and `to`.
 - A point load on a member's very end acts on the member, inside any hinge there.
 - Any load that names a member with no `ei` leaves its movements unknown, even one that's zero, runs along it, is on its very end or has a factor of 0.
 - A member's largest deflection gets no row of its own if it's within a ten-millionth of the member's length of another row, or if the member is straight but for rounding. The table prints rows that agree in all six digits just once.

@@ -151,10 +151,7 @@ fn Loading.add_distributed_load(
 ) {
   position = structure.bar_named(load.member)
   bar = structure.bars[position]
-  from = distance_on(bar, load.from)
-  to = distance_on(bar, load.to else bar.length)
-  if to <= from { fail Mistake.backward_load(bar.name) }
-
+  (from, to) = stretch_on(bar, load)
   first = Force { fx: finite(load.wx, "wx"), fy: finite(load.wy, "wy") } * factor
   last = Force {
     fx: finite(load.wx_end else load.wx, "wx_end"),
@@ -193,7 +190,23 @@ fn Loading.count(edit self, structure: Structure, bar: Bar, at: F64, force: Forc
 }
 
 fn distance_on(bar: Bar, distance: F64) -> F64 {
-  place_on(bar.length, distance) else fail Mistake.off_member(bar.name, distance, bar.length)
+  place_on(bar.length, bar.rounding, distance)
+    else fail Mistake.off_member(bar.name, distance, bar.length)
+}
+
+// Where a distributed load begins and ends.
+fn stretch_on(bar: Bar, load: DistributedLoad) -> (F64, F64) {
+  var from = distance_on(bar, load.from)
+  to = distance_on(bar, load.to else bar.length)
+
+  // One that lies wholly within the rounding of the member's end keeps its width.
+  if from == bar.length and load.to is some(written) {
+    width = min(written, bar.length + bar.rounding) - load.from
+    if 1e-9 * bar.length < width <= bar.length { from -= width }
+  }
+
+  if to <= from { fail Mistake.backward_load(bar.name) }
+  (from, to)
 }
 
 fn to_local(force: Force, axes: Axes, bar: Bar) -> Force {

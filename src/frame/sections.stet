@@ -18,6 +18,7 @@ pub type MemberForces {
   pub readonly start: Section,  // at the joint, and so outside any load that's on the member's tip
   pub readonly end: Section,
   internal readonly loads: SpanLoads,
+  rounding: F64,  // of its length
 }
   // A hinge never carries a bending moment.
   claim not @hinges.at_start or @start.moment == 0.0
@@ -36,6 +37,7 @@ internal fn MemberForces.new(bar: Bar, ends: EndForces, take loads: SpanLoads) -
     start: Section { at: 0.0, axial: 0.0 - start.fx, shear: start.fy, moment: start_moment },
     end: Section { at: bar.length, axial: end.fx, shear: 0.0 - end.fy, moment: end_moment },
     loads,
+    rounding: bar.rounding,
   }
 }
 
@@ -43,7 +45,7 @@ pub fn MemberForces.length(self) -> F64 { @end.at }
 
 // Returns the forces at this distance from the start, or none if that isn't on the member.
 pub fn MemberForces.section(self, at: F64, side: Side = :before) -> Section? {
-  @cut(try place_on(@length(), at), side)
+  @cut(try place_on(@length(), @rounding, at), side)
 }
 
 // Works in from the nearer end, so that the moment at a hinge picks up no rounding.
@@ -87,7 +89,7 @@ pub fn MemberForces.sections(self, divisions: Int = 1) -> List<Section> {
     (from, to) = (breaks[i - 1], breaks[i])
     if @loads.has_point_at(from) { sections.push(@cut(from, :after)) }
     var places = @peaks(from, to)
-    places.extend(marks)
+    places.extend(marks.filter(at => from + @rounding < at < to - @rounding))
     for at in apart(places, from, to) { sections.push(@cut(at, :before)) }
     if to < @length() or @loads.has_point_at(to) { sections.push(@cut(to, :before)) }
   }

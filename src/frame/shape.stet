@@ -79,7 +79,7 @@ internal fn Shape.is_finite(self) -> Bool {
 // Returns the movement at this distance from the start, or none if that isn't on the member, or its
 // movement isn't known.
 pub fn Shape.movement(self, at: F64) -> PointMovement? {
-  place = try place_on(@bar.length, at)
+  place = try place_on(@bar.length, @bar.rounding, at)
   if place == 0.0 { return @start }
   if place == @bar.length { return @end }
   if @is_known() { @inside(place) } else { none }

@@ -27,6 +27,7 @@ internal data Bar {
   start: Size,
   end: Size,
   length: F64,
+  rounding: F64,  // how far the length may be from the one that its coordinates give as written
   cos: F64,
   sin: F64,
   ea: F64,
@@ -173,19 +174,21 @@ fn Structure.add_member(edit self, member: Member) {
   add_name(edit @bar_positions, member.name)
   start = @joint_named(member.start)
   end = @joint_named(member.end)
-  run = @joints[end].x - @joints[start].x
-  rise = @joints[end].y - @joints[start].y
+  (a, b) = (@joints[start], @joints[end])
+  (run, rise) = (b.x - a.x, b.y - a.y)
   length = finite(run.hypot(rise), "its length")
   if length == 0.0 { fail Mistake.no_length }
 
+  (cos, sin) = (run / length, rise / length)
   needs_no_ei = member.hinges == :both and member.ei == 0.0
   @bars.push(Bar {
     name: member.name,
     start,
     end,
     length,
-    cos: run / length,
-    sin: rise / length,
+    rounding: cos.abs() * rounding_between(a.x, b.x) + sin.abs() * rounding_between(a.y, b.y),
+    cos,
+    sin,
     ea: positive(member.ea, "ea"),
     ei: if needs_no_ei { 0.0 } else { positive(member.ei, "ei") },
     hinges: member.hinges,
@@ -194,6 +197,9 @@ fn Structure.add_member(edit self, member: Member) {
   @is_reached[start] = true
   @is_reached[end] = true
 }
+
+// The most that rounding two coordinates can have changed their difference by.
+fn rounding_between(a: F64, b: F64) -> F64 { F64.epsilon() * max(a.abs(), b.abs()) }
 
 // A millionth of the frame's size. Halves are measured, so that it can't overflow.
 fn Structure.shortest_allowed(self) -> F64 {
