@@ -1,0 +1,48 @@
+#!/usr/bin/env python3
+"""Times the built program on towers of 200 stories and 20 bays, as a drawing's export leaves them."""
+import json, os, subprocess
+
+GRID = [(i, j) for i in range(21) for j in range(201)]
+ENDS = [((i, j - 1), (i, j)) for i, j in GRID if j] + [((i - 1, j), (i, j)) for i, j in GRID if i and j]
+
+
+def joint(name, spot):
+    return {"name": name, "x": 6 * spot[0], "y": 3 * spot[1]}
+
+
+def tower(unmerged=(), hinges="neither", holds=("x", "y", "rotation")):
+    """The members whose positions are in `unmerged` have two joints of their own."""
+    joints, members = {}, []
+    for k, spots in enumerate(ENDS):
+        names = [f"m{k}.{e}" if k in unmerged else str(spot) for e, spot in enumerate(spots)]
+        joints.update(zip(names, spots))
+        members.append({"name": f"m{k}", "start": names[0], "end": names[1], "ea": 2e6, "ei": 4e4, "hinges": hinges})
+    return {
+        "joints": [joint(name, spot) for name, spot in joints.items()],
+        "members": members,
+        "supports": [{"joint": name, "holds": holds} for name, spot in joints.items() if spot[1] == 0],
+    }
+
+
+def mechanisms(model):
+    run = subprocess.run(
+        [os.environ["PROGRAM"], "--json"], input=json.dumps(model), capture_output=True, text=True, timeout=10
+    )
+    assert run.returncode == 1, run.stderr
+    return json.loads(run.stdout)["mechanisms"]
+
+
+def place(part):
+    return part["joint"], part["direction"]
+
+
+LEFTOVERS = [joint(f"old {k}.{e}", spot) for k, spots in enumerate(ENDS) for e, spot in enumerate(spots)]
+
+model = tower()
+model["joints"] += LEFTOVERS
+found = mechanisms(model)
+assert len(found) == 32_800
+assert [place(each["restraint"]) for each in found] == [(old["name"], way) for old in LEFTOVERS for way in "xy"]
+assert all(each["movements"] == [{**each["restraint"], "is_positive": True}] for each in found)
+
+assert len(mechanisms(tower(unmerged=range(len(ENDS))))) == 24_537
