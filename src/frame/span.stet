@@ -33,7 +33,7 @@ internal fn place_on(length: F64, rounding: F64, distance: F64) -> F64? {
   if distance.abs() <= 1e-9 * length { return 0.0 }
   is_near_end = (distance - length).abs() <= 1e-9 * length + rounding
   if is_near_end and length - distance <= 1e-3 * length { return length }
-  if 0.0 < distance < length { distance } else { none }
+  if 0.0 < distance <= length { distance } else { none }
 }
 
 fn Spread.intensity(self, at: F64) -> Force {
