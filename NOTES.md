@@ -2,7 +2,7 @@
 
 ## Open questions about the spec
 
-None.
+- Must a large frame in thousands of loose pieces have the very supports suggested that a search of the whole frame would pick? For now it needn't, since that search takes half a minute on the unmerged tower. After a fixed amount of work, about a second's, each unconnected piece is searched by itself. It has as many mechanisms, with the same freedom to move, but where several supports would do, it may get others.
 
 ## Rules that must always hold
 

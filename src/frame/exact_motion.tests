@@ -6,6 +6,9 @@ import random
 import ./analysis { analyze }
 import ./drawn { draw_frame, position }
 import ./model { Direction, Joint, Model }
+import ./stability { Mechanism, find_mechanisms }
+import ./structure { Structure }
+import ./unknowns { Unknowns }
 
 const prime = 2_147_483_647
 
@@ -66,28 +69,41 @@ fn count_motions(model: Model, still: [Int]) -> Int {
   free
 }
 
+fn expect_exact(mechanisms: [Mechanism], model: Model) {
+  expect mechanisms.size == count_motions(model, [])
+  props = mechanisms.map(found => variable(found.restraint.joint, found.restraint.direction))
+  expect count_motions(model, props) == 0 and props.is_sorted()
+
+  // With the other restraints in place, one motion is left, and holding anything in it stops it.
+  for i, mechanism in mechanisms {
+    others = props.filter(at => at != props[i])
+    moving = List
+      .filled_by(3 * model.joints.size, at => at)
+      .filter(at => count_motions(model, others + [at]) == 0)
+    expect mechanism.movements.map(found => variable(found.joint, found.direction)) == moving
+  }
+}
+
 test "just the joints and directions that can move are named" (seed: u32) {
   var rng = random.new(seed)
   for _ in 0..5 {
     model = draw_frame(edit rng)
-    motions = count_motions(model, [])
     :unstable(mechanisms) = analyze(model) else {
-      expect motions == 0
+      expect count_motions(model, []) == 0
       continue
     }
 
-    expect mechanisms.size == motions and motions > 0
-    props = mechanisms.map(found => variable(found.restraint.joint, found.restraint.direction))
-    expect count_motions(model, props) == 0
+    expect not mechanisms.is_empty()
+    expect_exact(mechanisms, model)
+  }
+}
 
-    // With the other restraints in place, one motion is left, and holding anything in it stops it.
-    for i, mechanism in mechanisms {
-      others = props.filter(at => at != props[i])
-      moving = List
-        .filled_by(3 * model.joints.size, at => at)
-        .filter(at => count_motions(model, others + [at]) == 0)
-      expect mechanism.movements.map(found => variable(found.joint, found.direction)) == moving
-    }
+test "so they are when a frame is searched a part at a time, as a large one is" (seed: u32) {
+  var rng = random.new(seed)
+  for _ in 0..5 {
+    model = draw_frame(edit rng)
+    structure = Structure(model)
+    expect_exact(find_mechanisms(structure, Unknowns(structure), effort: rng.below(60)), model)
   }
 }
 

@@ -78,7 +78,13 @@ internal fn Factor.solve(self, take values: List<F64>) -> List<F64> {
   values
 }
 
-fn Row.first_column(self) -> Size? { @entries.map(entry => entry.column).min() }
+// The time that a solution takes goes by this.
+internal fn Factor.entry_count(self) -> Int { @rows.sum(row => row.size) }
+
+// The factor for just these columns, which no row of A may share with any others.
+internal fn Factor.block(self, from: Size, to: Size) -> Factor { Factor { rows: @rows[from..to] } }
+
+internal fn Row.first_column(self) -> Size? { @entries.map(entry => entry.column).min() }
 
 internal fn Row.dot(self, values: [F64]) -> F64 {
   math.sum_of(@entries, entry => entry.value * values[entry.column])

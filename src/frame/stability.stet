@@ -3,7 +3,7 @@
 // That depends on the geometry, hinges and supports alone. Stiffnesses are left out on purpose, so
 // that a very soft member can't be mistaken for a missing one.
 import math
-import random
+import random { Rng }
 import ./bodies { body_sizes }
 import ./deformation { deformations }
 import ./factor { Entry, Factor, Row }
@@ -19,6 +19,10 @@ const slack = 1e-9
 // A joint takes part in a motion if it moves by more than this share of the largest movement.
 const least_movement = 1e-7
 
+// How many of the factor's entries the search of the whole frame may go through, which takes about
+// a second. The rest is searched a part at a time, and that may suggest other supports.
+const most_effort = 300_000_000
+
 // One way that the frame can move freely. It can go the opposite way too.
 pub data Mechanism {
   movements: List<Movement>,  // in the order of the model's joints
@@ -32,26 +36,84 @@ pub data Restraint { joint: Text, direction: Direction }
 
 // Returns independent mechanisms, of which every free motion is a mix. There are none if the frame
 // is stable.
-internal fn find_mechanisms(structure: Structure, unknowns: Unknowns) -> List<Mechanism> {
-  size = unknowns.freedoms.size
-  var rows = geometry_rows(structure, unknowns)
-  var factor = Factor(size, rows, damping: slack)
+internal fn find_mechanisms(
+  structure: Structure,
+  unknowns: Unknowns,
+  effort: Size = most_effort,
+) -> List<Mechanism> {
+  rows = geometry_rows(structure, unknowns)
+  factor = Factor(unknowns.freedoms.size, rows, damping: slack)
+  var whole = Part { freedoms: unknowns.freedoms, rows, factor }, rng = random.new(1)
+  stands = whole.prop_up(1 + effort / (1 + whole.factor.entry_count()), edit rng)
+  if whole.props.is_empty() { return [] }
 
-  // Prop the frame wherever it moves most, until it stands.
-  var props = List<Size>(), rng = random.new(1)
-  while free_motion(factor, List.filled_by(size, _ => rng.float() - 0.5)) is some(motion) {
-    column = motion.find_max_by(value => value.abs()) else panic("an empty motion isn't free")
-    prop = Row { entries: [Entry { column, value: 1.0 }] }
-    factor.add_row(prop)
-    rows.push(prop)
-    props.push(column)
+  // This way a loose joint doesn't cost a solution of everything else.
+  var found = List<(Size, Mechanism)>(), parts = whole.split()
+  for edit part in parts {
+    if not stands { _ = part.prop_up(part.freedoms.size, edit rng) }
+    for column in part.props {
+      motion = push_prop(part.factor, part.rows, column, part.freedoms.size)
+      at = part.freedoms[column]
+      movements = movements_in(motion, part.freedoms, structure)
+      found.push((at, Mechanism { movements, restraint: restraint_at(at, structure) }))
+    }
   }
 
-  props.sort_by(column => unknowns.freedoms[column])
-  props.map(column => Mechanism {
-    movements: movements_in(push_prop(factor, rows, column, size), structure, unknowns),
-    restraint: restraint_at(unknowns.freedoms[column], structure),
-  })
+  found.sort_by(((at, _)) => at)
+  found.map(((_, mechanism)) => mechanism)
+}
+
+// Unknowns that no member ties to any others, with their equations.
+data Part {
+  freedoms: List<Size>,  // the freedom in each column
+  rows: List<Row>,
+  factor: Factor,
+  props: List<Size> = [],  // the columns that have been propped, each of which has a row too
+}
+
+// Props the part wherever it moves most, and returns whether it was found to stand in so many
+// tries.
+fn Part.prop_up(edit self, tries: Int, edit rng: Rng) -> Bool {
+  for _ in 0..tries {
+    motion = free_motion(@factor, @freedoms.map(_ => rng.float() - 0.5)) else return true
+    column = motion.find_max_by(value => value.abs()) else panic("an empty motion isn't free")
+    prop = Row { entries: [Entry { column, value: 1.0 }] }
+    @factor.add_row(prop)
+    @rows.push(prop)
+    @props.push(column)
+  }
+
+  false
+}
+
+// Cuts the columns wherever no row reaches across. Joints that are connected have their columns
+// together, so this separates all that aren't.
+fn Part.split(self) -> List<Part> {
+  var reaches = List.filled_by(@freedoms.size, column => column)
+  for row in @rows {
+    first = row.first_column() else continue
+    for entry in row.entries { reaches[first] = max(reaches[first], entry.column) }
+  }
+
+  // `places` has each column's part, and its column there.
+  var parts = List<Part>(), places = List<(Size, Size)>(), from = 0, to = 0
+  for column, reach in reaches {
+    places.push((parts.size, column - from))
+    to = max(to, reach + 1)
+    if to == column + 1 {
+      parts.push(Part { freedoms: @freedoms[from..to], rows: [], factor: @factor.block(from, to) })
+      from = to
+    }
+  }
+
+  for column in @props { parts[places[column].0].props.push(places[column].1) }
+  for row in @rows {
+    (part, _) = places[row.first_column() else continue]
+    entries = row.entries.map(entry => Entry { ..entry, column: places[entry.column].1 })
+    parts[part].rows.push(Row { entries })
+  }
+
+  parts
 }
 
 // A joint with no rotation of its own does no harm, until a case puts a moment on it. Nothing can
@@ -170,21 +232,19 @@ fn push_prop(factor: Factor, rows: [Row], column: Size, size: Size) -> List<F64>
   }
 }
 
-fn movements_in(motion: [F64], structure: Structure, unknowns: Unknowns) -> List<Movement> {
+fn movements_in(motion: [F64], freedoms: [Size], structure: Structure) -> List<Movement> {
   largest = motion.map(value => value.abs()).max() else panic("a prop has a column")
-  var movements = List<Movement>()
-  for at, column in unknowns.columns {
-    amount = motion[column else continue]
-    if amount.abs() > least_movement * largest {
-      movements.push(Movement {
-        joint: structure.joints[joint_of(at)].name,
-        direction: direction_of(at),
-        is_positive: amount > 0.0,
-      })
-    }
+  var moving = List<Size>()
+  for column, amount in motion {
+    if amount.abs() > least_movement * largest { moving.push(column) }
   }
 
-  movements
+  moving.sort_by_int(column => freedoms[column])
+  moving.map(column => Movement {
+    joint: structure.joints[joint_of(freedoms[column])].name,
+    direction: direction_of(freedoms[column]),
+    is_positive: motion[column] > 0.0,
+  })
 }
 
 fn restraint_at(at: Size, structure: Structure) -> Restraint {
