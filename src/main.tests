@@ -269,6 +269,27 @@ test "a field or a factor that's given twice is refused, since one would be drop
   })
 }
 
+const with_datum: Str = `{"joints": [{"name": "A", "x": 5412345, "y": 0},`
+  + `{"name": "B", "x": 5412350.75, "y": 0}, {"name": "C", "x": 5412351, "y": 0},`
+  + `{"name": "O", "x": 0, "y": 0}],`
+  + `"members": [{"name": "AB", "start": "A", "end": "B", "ea": 1e6, "ei": 1e4},`
+  + `{"name": "BC", "start": "B", "end": "C", "ea": 1e6, "ei": 1e6}],`
+  + `"supports": [{"joint": "A", "holds": ["x", "y"]}, {"joint": "C", "holds": ["y"]},`
+  + `{"joint": "O", "holds": ["x", "y"]}],`
+  + `"cases": [{"name": "s", "settlements": [{"joint": "C", "direction": "y", "amount": -0.01}]}]}`
+
+test "a beam at a map's coordinates is solved, with a pinned datum at the origin" with scenarios {
+  with_tool(() => {
+    result = run_command("", input: with_datum)
+    expect result.exit_code == 0
+    tables = rows(result.stdout).join("|")
+    expect tables.contains("|A 0 0 -0.00166667|B 0 -0.00958333 -0.00166667|C 0 -0.01 -0.00166667|")
+    expect tables.contains("|A 0 0 0|C 0 0 0|O 0 0 0|")
+    (_, some(forces)) = result.stdout.cut_text("Member forces\n") else panic("they're missing")
+    expect rows(forces)[1..].all(row => row.ends_with(" 0 0 0"))
+  })
+}
+
 test "an answer that floats can't hold exits with 3" with scenarios {
   with_tool(() => {
     result = run_command("", input: beam.replace("-2", "-1e308"))

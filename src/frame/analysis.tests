@@ -415,6 +415,15 @@ test "a short member that's no sliver is solved, however far off a joint with no
   expect response.moved("B")[0].round_to(7) == 0.0187172
 }
 
+test "a beam in 30 pieces follows a settlement, far from a pinned datum" {
+  var frame = divided_beam(6.0, 30, [pin("0"), roller("30"), pin("O")])
+  for edit joint in frame.joints { joint.x += 5412345.0 }
+  for edit piece in frame.members { (piece.ea, piece.ei) = (1e6, 1e4) }
+  frame.joints.insert(each(31, 0), Joint { name: "O", x: 0.0, y: 0.0 })
+  response = respond(frame, settling("30", :y, -0.01))
+  for i in 0..=30 { expect_near(response.moved("{i}")[2..], [-0.01 / 6.0]) }
+}
+
 test "a prop takes nothing if it's clear of the beam, and its share once it's joined" {
   (prop, members, shares): ((F64, F64), List<Str>, List<F64>) = each(
     ((6.0, 0.02), ["AC"], [24.0, 0.0, 24.0]),
