@@ -1,0 +1,57 @@
+// Adds a pinned joint that touches nothing to a random frame.
+import random { Rng }
+import ./analysis { Results, analyze }
+import ./drawn { draw_frame, draw_sound_model, draw_span }
+import ./model { Joint, JointLoad, Model }
+import ./response { Reaction }
+import ./samples { pin }
+
+// It may be anywhere in the list, and anything from just outside the frame to 1e300 away.
+fn with_datum(take model: Model, edit rng: Rng) -> Model {
+  (distance, angle) = (10.0.pow(300.0.pow(rng.float())), 7.0 * rng.float())
+  datum = Joint { name: "O", x: distance * angle.cos(), y: distance * angle.sin() }
+  model.joints.insert(rng.between(0, model.joints.size), datum)
+  model.supports.push(pin("O"))
+  model
+}
+
+fn solve(model: Model) -> Results {
+  :solved(results) = analyze(model) else panic("it's unstable")
+  results
+}
+
+fn without<T: Copy>(items: [T], at: Size) -> List<T> { items[..at] + items[at + 1..] }
+
+test "an unloaded datum changes no digit of the rest, nor what's shown as 0" (seed: u32) {
+  var rng = random.new(seed), model = draw_sound_model(edit rng)
+  model.spans = [draw_span(model, edit rng)]
+  (plain, marked) = (solve(model), solve(with_datum(model, edit rng)))
+  expect marked.spans[0].checks == plain.spans[0].checks
+  for wanted in plain.cases + plain.combinations {
+    found = marked.get(wanted.name) else panic("it's missing")
+    joint = found.displacements.find_where(it => it.joint == "O") else panic("it's listed")
+    support = found.reactions.find_where(it => it.joint == "O") else panic("it's supported")
+    expect without(found.displacements, joint) == wanted.displacements
+    expect without(found.reactions, support) == wanted.reactions
+    expect found.members == wanted.members and found.shapes() == wanted.shapes()
+    expect without(found.noise.displacements, joint) == wanted.noise.displacements
+    expect without(found.noise.reactions, support) == wanted.noise.reactions
+    expect found.noise.members == wanted.noise.members
+  }
+}
+
+test "a datum changes none of an unstable frame's mechanisms" (seed: u32) {
+  var rng = random.new(seed)
+  model = draw_frame(edit rng)
+  :unstable(wanted) = analyze(model) else return
+  expect analyze(with_datum(model, edit rng)) is :unstable(found) and found == wanted
+}
+
+test "a load on a datum goes straight into its support, however far off that is" (seed: u32) {
+  var rng = random.new(seed), model = draw_sound_model(edit rng)
+  model = with_datum(model, edit rng)
+  (fx, fy) = (rng.float(), rng.float())
+  model.cases[0].joint_loads.push(JointLoad { joint: "O", fx, fy })
+  expect solve(model).cases[0].reaction("O")
+    == Reaction { joint: "O", fx: -fx, fy: -fy, moment: 0.0 }
+}
