@@ -21,6 +21,7 @@
 13. A case or combination that I choose with `--only` has exactly the numbers that it has without the option.
 14. Choosing every name gives the same output as leaving `--only` out.
 15. A load on a member, by the coordinates that I wrote, is accepted wherever the frame stands.
+16. An unloaded, pinned joint that's clear of every member changes nothing about the rest of my frame's answer.
 
 ## Other rules
 
@@ -28,7 +29,7 @@
 - A direction is named in a mechanism only if it moves by more than a ten-millionth of the largest movement, so a joint that moves less isn't named. A rotation counts for as far as it swings the longest member that turns with its joint.
 - With several mechanisms, each is the motion that's left when the others' suggested supports are in place. Other choices of support would do as well.
 - A net moment on a fully hinged joint whose rotation isn't held makes the frame unstable, with that rotation named. A case's moments there cancel if they add up to no more than 1e-13 of their sizes.
-- A joint that no member reaches is free to move, unless a support holds it in x and y.
+- A joint that no member reaches is free to move, unless a support holds it in x and y. It never counts toward the frame's size or diagonal, and the check of balance gives its load and its reaction no lever arm.
 - If one case or combination can't be balanced accurately, the whole analysis fails and names it, and all the others are withheld. That begins when members' stiffnesses, counting their lengths, are about 20 powers of ten apart, or when a frame follows a settlement freely and its only loads are some 20 powers of ten below the force that would resist it. It also fails if, by the solver's estimate, a joint may be out of place by over a ten-millionth of the largest movement.
 - Coordinates and loads are rounded to 16 digits, and the movements include what that rounding causes. It shows only where nearly rigid members leave almost no movement.
 - A settlement belongs to a case. A combination scales it like any load, and leaves it out if it doesn't name that case.

@@ -1,5 +1,7 @@
 # Reviews
 
+The three bugs below have since been fixed, and the owner has settled each question.
+
 ## 2027-01-06, at 11b361b
 
 One small bug, which refuses a valid model. I found no wrong force or movement, no span that passes over its limit, and no panic.

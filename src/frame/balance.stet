@@ -21,13 +21,22 @@ internal type Tally {
 
 internal fn Tally.new(structure: Structure) -> Tally {
   // A pivot on the frame keeps the moments small, even if it's far from the origin.
-  pivot = structure.joints.first().map(joint => (joint.x, joint.y)) else (0.0, 0.0)
+  first = structure.is_reached.find(true)
+  pivot = first.map(at => (structure.joints[at].x, structure.joints[at].y)) else (0.0, 0.0)
   lever = structure.extent()
   stiffnesses = structure.bars.map(bar => {
     if bar.hinges is :both { bar.ea / lever } else { min(bar.ea / lever, bar.ei / lever.powi(3)) }
   })
 
   Tally { lever, pivot, softest: stiffnesses.min() else 0.0 }
+}
+
+// Where the forces on a joint are counted. If no member reaches it, its load and its reaction
+// cancel wherever it is. So they're put on the pivot, or far off their rounding would swamp the
+// rest.
+internal fn Tally.place_of(self, joint: Size, structure: Structure) -> (F64, F64) {
+  if not structure.is_reached[joint] { return @pivot }
+  (structure.joints[joint].x, structure.joints[joint].y)
 }
 
 // Adds a load that acts at a point, or at an offset from it.

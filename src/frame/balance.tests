@@ -30,7 +30,7 @@ test "a large settlement doesn't excuse loads that aren't balanced" {
 // A tally for a frame whose diagonal is 5 units, and which is far from the origin.
 fn far_tally(unit: F64) -> Tally {
   joints = joints_at([(1e6 * unit, 0.0), ((1e6 + 4.0) * unit, 3.0 * unit)])
-  Tally(Structure(Model { joints, members: [] }))
+  Tally(Structure(Model { joints, members: [member("AB")] }))
 }
 
 test "a billionth of the forces may be left over, in any units and anywhere" {

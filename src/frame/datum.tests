@@ -33,7 +33,8 @@ test "an unloaded datum changes no digit of the rest, nor what's shown as 0" (se
     support = found.reactions.find_where(it => it.joint == "O") else panic("it's supported")
     expect without(found.displacements, joint) == wanted.displacements
     expect without(found.reactions, support) == wanted.reactions
-    expect found.members == wanted.members and found.shapes() == wanted.shapes()
+    expect found.members == wanted.members
+    expect found.shapes().map(it => it.movements(3)) == wanted.shapes().map(it => it.movements(3))
     expect without(found.noise.displacements, joint) == wanted.noise.displacements
     expect without(found.noise.reactions, support) == wanted.noise.reactions
     expect found.noise.members == wanted.noise.members

@@ -131,7 +131,8 @@ fn Loading.add_joint_load(edit self, structure: Structure, load: JointLoad, fact
   force = finite_force(load.fx, load.fy, load.moment) * factor
   @on_joints[joint] += force
   @load_sizes[joint] += force.sizes()
-  @tally.add_load(force, structure.joints[joint].x, structure.joints[joint].y)
+  (x, y) = @tally.place_of(joint, structure)
+  @tally.add_load(force, x, y)
 }
 
 fn Loading.add_point_load(edit self, structure: Structure, load: PointLoad, factor: F64) {

@@ -174,10 +174,14 @@ fn disturb(
   loading: Loading,
 ) -> List<Wide> {
   var rng = random.new(trial)
-  var pushes = strays.map(stray => Force {
-    fx: stray.fx * either_way(edit rng),
-    fy: stray.fy * either_way(edit rng),
-    moment: stray.moment * either_way(edit rng),
+  var pushes = List.filled_by(strays.size, at => {
+    // A joint that no member reaches draws nothing, so the others' draws don't depend on it.
+    if not structure.is_reached[at] { return Force {} }
+    Force {
+      fx: strays[at].fx * either_way(edit rng),
+      fy: strays[at].fy * either_way(edit rng),
+      moment: strays[at].moment * either_way(edit rng),
+    }
   })
 
   // The error in a member's forces is itself in balance. So a rigid member takes up its own,

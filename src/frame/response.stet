@@ -174,7 +174,8 @@ fn with_reactions(take tally: Tally, reactions: [Reaction], structure: Structure
   for reaction in reactions {
     at = structure.joint_named(reaction.joint) catch _ { panic("a reaction is at a joint") }
     force = Force { fx: reaction.fx, fy: reaction.fy, moment: reaction.moment }
-    tally.add_reaction(force, structure.joints[at].x, structure.joints[at].y)
+    (x, y) = tally.place_of(at, structure)
+    tally.add_reaction(force, x, y)
   }
 
   tally

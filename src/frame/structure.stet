@@ -113,11 +113,16 @@ internal fn Structure.is_supported(self, joint: Size) -> Bool {
   Direction.all.any(direction => @is_held[freedom(joint, direction)])
 }
 
-// The diagonal of the box around the frame, which is the lever arm that compares a moment with a
-// force. Any length will do for a frame that's only a point.
+// The diagonal of the box around the members, which is the lever arm that compares a moment with a
+// force. Any length will do if there are none.
 internal fn Structure.extent(self) -> F64 {
-  diagonal = spread(@joints.map(joint => joint.x)).hypot(spread(@joints.map(joint => joint.y)))
+  ends = @reached_joints()
+  diagonal = spread(ends.map(at => @joints[at].x)).hypot(spread(ends.map(at => @joints[at].y)))
   if diagonal > 0.0 { diagonal } else { 1.0 }
+}
+
+fn Structure.reached_joints(self) -> List<Int> {
+  List.filled_by(@joints.size, at => at).filter(at => @is_reached[at])
 }
 
 fn spread(values: [F64]) -> F64 { (values.max() else 0.0) - (values.min() else 0.0) }
@@ -203,7 +208,7 @@ fn rounding_between(a: F64, b: F64) -> F64 { F64.epsilon() * max(a.abs(), b.abs(
 
 // A millionth of the frame's size. Halves are measured, so that it can't overflow.
 fn Structure.shortest_allowed(self) -> F64 {
-  ends = @bars.flat_map(bar => [bar.start, bar.end].map(at => at))
+  ends = @reached_joints()
   half_width = spread(ends.map(at => @joints[at].x / 2.0))
   half_height = spread(ends.map(at => @joints[at].y / 2.0))
   max(half_width, half_height) / 500_000.0
