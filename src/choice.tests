@@ -2,13 +2,14 @@ import random
 import ./frame/analysis { analyze }
 import ./frame/drawn { draw_sound_model, draw_span }
 import ./frame/model { Span }
+import ./frame/solving { solve }
 import ./json_report { json_report }
 import ./text_report { text_report }
 
 // What an engineer would do without the option: delete the other names from each span that passes
 // under them, and skip over the other cases and combinations.
 fn by_hand(take model: Model, names: [Text]) -> Outcome {
-  :solved(whole) = analyze(model) else panic("it's unstable")
+  whole = solve(model)
   for i, span in whole.spans {
     failing = span.checks.filter(check => check.usage() > 1.0).map(check => check.under)
     model.spans[i].under.retain(name => names.has(name) or failing.has(name))
@@ -19,7 +20,7 @@ fn by_hand(take model: Model, names: [Text]) -> Outcome {
   model.combinations.retain(combination => needed.has(combination.name))
   if model.combinations.is_empty() { model.cases.retain(case => needed.has(case.name)) }
 
-  :solved(results) = analyze(model) else panic("it's unstable")
+  results = solve(model)
   :solved(Results {
     cases: results.cases.filter(response => names.has(response.name)),
     combinations: results.combinations.filter(response => names.has(response.name)),

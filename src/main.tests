@@ -3,6 +3,7 @@ import json
 import server/scenarios { CommandResult, run_command }
 import ./frame/response { Displacement, Reaction }
 import ./frame/sections { Section }
+import ./frame/solving { solve }
 
 const portal: Str = embed "../examples/portal.json"
 const sway: Str = embed "../examples/sway.json"
@@ -94,7 +95,7 @@ data PrintedResponse {
 Printed is json.Json
 
 test "--json gives every digit of each case and combination, with its divisions" with scenarios {
-  :solved(results) = analyze(json.decode<Model>(portal)) else panic("it's unstable")
+  results = solve(json.decode<Model>(portal))
   wanted = results.cases + results.combinations
   with_tool(() => {
     printed = json.decode_strict<Printed>(run_command("portal --json --divisions 7").stdout)
@@ -129,7 +130,7 @@ test "--deflections adds a table to each case and combination" with scenarios {
 }
 
 test "--deflections adds every digit of each member's movements to the JSON" with scenarios {
-  :solved(results) = analyze(json.decode<Model>(portal)) else panic("it's unstable")
+  results = solve(json.decode<Model>(portal))
   with_tool(() => {
     report = json.parse(run_command("portal --json --deflections --divisions 3").stdout)
     for i, shape in results.combinations[0].shapes() {

@@ -1,13 +1,15 @@
 import random { Rng }
 import ./frame/analysis { analyze }
 import ./frame/drawn {
-  clear_supports, draw_case, draw_frame, draw_sound_model, draw_span, position,
+  clear_supports, draw_case, draw_frame, draw_sound_frame, draw_sound_model, draw_span,
+  first_that_stands, position,
 }
 import ./frame/model {
   Combination, DistributedLoad, Hinges, Joint, JointLoad, LoadCase, Member, Model, PointLoad,
   Settlement, Span, Support,
 }
 import ./frame/samples { beam, fixed, pin, roller, span_over, steel_frame }
+import ./frame/solving { solve }
 import ./frame/stability { Movement, Restraint }
 
 fn mechanism(joint: Str, is_positive: Bool) -> Mechanism {
@@ -207,14 +209,14 @@ test "what's left of opposite loads is shown down to about their 13th digit" {
 
 // A sound frame with one case, whose joint 0 is fixed.
 fn draw_loaded_frame(edit rng: Rng) -> Model {
-  loop {
+  frame = first_that_stands(() => {
     var model = draw_frame(edit rng)
     model.supports = [fixed("0")] + model.supports.filter(support => support.joint != "0")
     clear_supports(edit model)
-    if analyze(model) is :unstable(_) { continue }
-    model.cases = [draw_case("load", model, edit rng)]
-    return model
-  }
+    model
+  })
+
+  Model { ..frame, cases: [draw_case("load", frame, edit rng)] }
 }
 
 // One of its joints that can take a moment.
@@ -351,11 +353,10 @@ fn wanted_rows(response: Response, divisions: Int) -> List<WantedRow> {
 }
 
 test "the tables for a random frame have the library's numbers, to six digits" (seed: u32) {
-  var rng = random.new(seed), model = draw_frame(edit rng)
-  while analyze(model) is :unstable(_) { model = draw_frame(edit rng) }
+  var rng = random.new(seed), model = draw_sound_frame(edit rng)
   model.cases = [draw_case("dead", model, edit rng)]
   model.combinations = [Combination { name: "more", factors: Map.of_pairs([("dead", 1.4)]) }]
-  :solved(results) = analyze(model) else panic("loads made it unstable")
+  results = solve(model)
 
   wanted = (results.cases + results.combinations).flat_map(response => wanted_rows(response, 3))
   rows = printed_rows(:solved(results), 3)
@@ -450,7 +451,7 @@ test "a peak that six digits can't tell from a division isn't repeated" {
 test "the member movements of a random frame are the library's, to six digits" (seed: u32) {
   var rng = random.new(seed)
   model = draw_sound_model(edit rng)
-  :solved(results) = analyze(model) else panic("loads made it unstable")
+  results = solve(model)
   wanted = results.combinations[0].shapes().flat_map(shape => {
     shape.movements(3).map(moved => row([shape.name(), "{moved.at}", "{moved.x}", "{moved.y}"]))
   })
@@ -493,15 +494,15 @@ test "a span's ordinary check is shown beside a huge movement" {
 
 // A drawn frame with a span, which nothing holds but an arm from joint 0. That's its last member.
 fn draw_hanging_model(edit rng: Rng) -> Model {
-  loop {
+  first_that_stands(() => {
     var model = draw_sound_model(edit rng)
     model.spans = [draw_span(model, edit rng)]
     model.spans[0].cantilever = false
     for edit case in model.cases { case.settlements = [] }
     model.add_arm("arm", model.joints[0], (1.0 + rng.float(), F64(rng.between(-2, 2))), 1e3, 1e2)
     model.supports = [fixed("arm")]
-    if analyze(model) is :solved(_) { return model }
-  }
+    model
+  })
 }
 
 test "a span's check is the same when its whole frame swings hugely far" (seed: u32) {
@@ -526,9 +527,8 @@ test "a span that moves as one body shows clean zeros, on any frame" (seed: u32)
 test "asking for deflections and checks changes no other number" (seed: u32) {
   var rng = random.new(seed)
   model = draw_sound_model(edit rng)
-  :solved(plain) = analyze(model) else panic("loads made it unstable")
-  :solved(checked) = analyze(Model { ..model, spans: [draw_span(model, edit rng)] })
-    else panic("a span made it unstable")
+  plain = solve(model)
+  checked = solve(Model { ..model, spans: [draw_span(model, edit rng)] })
   expect (checked.cases + checked.combinations).map(response => wanted_rows(response, 3))
     == (plain.cases + plain.combinations).map(response => wanted_rows(response, 3))
 

@@ -7,6 +7,7 @@ import ./response { Inaccurate }
 import ./samples {
   beam, divided_beam, ea, ei, fixed, joints_at, member, pin, portal, roller, steel_frame, two_bars,
 }
+import ./solving { complaint, respond, response_to, solve }
 import ./stability { Movement, Restraint }
 
 fn on_joint(load: JointLoad) -> LoadCase { LoadCase { name: "load", joint_loads: [load] } }
@@ -15,11 +16,6 @@ fn along(load: DistributedLoad) -> LoadCase { LoadCase { name: "load", distribut
 
 fn settling(joint: Str, direction: Direction, amount: F64) -> LoadCase {
   LoadCase { name: "load", settlements: [Settlement { joint, direction, amount }] }
-}
-
-fn respond(frame: Model, case: LoadCase) -> Response {
-  :solved(results) = analyze(Model { ..frame, cases: [case] }) else panic("it's unstable")
-  results.get(case.name) else panic("the case is missing")
 }
 
 fn Response.moved(self, joint: Str) -> List<F64> {
@@ -146,8 +142,7 @@ test "a combination scales and adds its cases, settlements included" {
   factors: Map<Text, F64> = Map.of_pairs([("snow", 1.5), ("wind", -2.0), ("sinking", 0.5)])
   combinations = [Combination { name: "storm", factors }]
   model = Model { ..beam(5.0, [fixed("A"), roller("B")]), cases, combinations }
-  :solved(results) = analyze(model) else panic("it's unstable")
-  storm = results.get("storm") else panic("it's missing")
+  storm = response_to("storm", model)
   expect_near(storm.held("A"), [6.0, 1.5 * 6.25 + 0.5 * 6.0, 1.5 * 6.25 + 0.5 * 30.0])
   expect storm.moved("B")[1] == -0.25
 }
@@ -166,7 +161,7 @@ test "settlements of one support add up, and each combination has its own, in or
   ]
 
   model = Model { ..beam(5.0, [fixed("A"), roller("B")]), cases, combinations }
-  :solved(results) = analyze(model) else panic("it's unstable")
+  results = solve(model)
   responses = results.cases + results.combinations
   expect responses.map(response => response.name) == ["twice", "heave", "both", "one", "neither"]
   expect responses.map(response => response.moved("B")[1]) == [-0.75, 2.0, -0.5, 0.75, 0.0]
@@ -439,36 +434,32 @@ test "a prop takes nothing if it's clear of the beam, and its share once it's jo
 }
 
 // Returns what's wrong with these loads, on a simply supported beam that's 4 long.
-fn complaint(cases: [LoadCase], combinations: [Combination] = []) -> Text {
-  _ = analyze(Model { ..beam(4.0, [pin("A"), roller("B")]), cases, combinations }) catch e {
-    return "{e}"
-  }
-
-  "nothing"
+fn load_mistake(cases: [LoadCase], combinations: [Combination] = []) -> Text {
+  complaint(Model { ..beam(4.0, [pin("A"), roller("B")]), cases, combinations })
 }
 
 test "a mistake in a case is named" {
-  expect complaint([on_joint(JointLoad { joint: "Z" })])
+  expect load_mistake([on_joint(JointLoad { joint: "Z" })])
     == `case "load": there's no joint named "Z"`
-  expect complaint([on_joint(JointLoad { joint: "A", fy: F64.nan() })])
+  expect load_mistake([on_joint(JointLoad { joint: "A", fy: F64.nan() })])
     == `case "load": fy must be a finite number`
-  expect complaint([LoadCase { name: "a" }, LoadCase { name: "a" }])
+  expect load_mistake([LoadCase { name: "a" }, LoadCase { name: "a" }])
     == `case "a": its name is used twice`
 }
 
 test "a load that isn't on its member is refused" {
-  expect complaint([at_point(PointLoad { member: "Z", at: 1.0 })])
+  expect load_mistake([at_point(PointLoad { member: "Z", at: 1.0 })])
     == `case "load": there's no member named "Z"`
   at = each(-0.5, -1e-8, 4.00000001, 4.001, F64.infinity(), F64.nan())
   off = "case \"load\": {at} isn't on \"AB\", which is 4 long"
-  expect complaint([at_point(PointLoad { member: "AB", at })]) == off
-  expect complaint([along(DistributedLoad { member: "AB", from: at })]) == off
-  expect complaint([along(DistributedLoad { member: "AB", to: at })]) == off
+  expect load_mistake([at_point(PointLoad { member: "AB", at })]) == off
+  expect load_mistake([along(DistributedLoad { member: "AB", from: at })]) == off
+  expect load_mistake([along(DistributedLoad { member: "AB", to: at })]) == off
 }
 
 test "a distributed load that runs backward, or has no width, is refused" {
   (from, to) = each((3.0, 1.0), (3.0, 3.0), (4.0 - 1e-10, 4.0))
-  expect complaint([along(DistributedLoad { member: "AB", from, to })])
+  expect load_mistake([along(DistributedLoad { member: "AB", from, to })])
     == `case "load": a load on "AB" must end after it begins`
 }
 
@@ -486,7 +477,7 @@ test "each number in a load has to be finite" {
     ("wx_end", along(DistributedLoad { member: "AB", wx_end: bad })),
     ("wy_end", along(DistributedLoad { member: "AB", wy_end: bad })),
   ] {
-    expect complaint([case]) == "case \"load\": {field} must be a finite number"
+    expect load_mistake([case]) == "case \"load\": {field} must be a finite number"
   }
 }
 
@@ -496,17 +487,19 @@ test "a mistake in a load is pointed out, even in an unstable frame" {
 }
 
 test "only a direction that a support holds can settle" {
-  expect complaint([settling("B", :x, 0.1)])
+  expect load_mistake([settling("B", :x, 0.1)])
     == `case "load": "B" can't settle in x, since no support holds it that way`
-  expect complaint([settling("B", :y, F64.nan())]) == `case "load": amount must be a finite number`
+  expect load_mistake([settling("B", :y, F64.nan())])
+    == `case "load": amount must be a finite number`
 }
 
 test "a mistake in a combination is named" {
   cases = [LoadCase { name: "snow" }]
-  expect complaint(cases, [Combination { name: "a", factors: Map.of_pairs([("snw", 1.0)]) }])
+  expect load_mistake(cases, [Combination { name: "a", factors: Map.of_pairs([("snw", 1.0)]) }])
     == `combination "a": there's no case named "snw"`
-  expect complaint(cases, [Combination { name: "a", factors: Map.of_pairs([("snow", F64.nan())]) }])
-    == `combination "a": a factor must be a finite number`
-  expect complaint(cases, [Combination { name: "snow", factors: Map() }])
+  expect load_mistake(cases, [
+    Combination { name: "a", factors: Map.of_pairs([("snow", F64.nan())]) },
+  ]) == `combination "a": a factor must be a finite number`
+  expect load_mistake(cases, [Combination { name: "snow", factors: Map() }])
     == `combination "snow": its name is used twice`
 }

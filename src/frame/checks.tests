@@ -1,15 +1,10 @@
 import printf
 import random
-import ./analysis { Results, analyze }
 import ./drawn { draw_sound_model, draw_span, position }
 import ./model { Combination, DistributedLoad, JointLoad, LoadCase, Model, PointLoad, Span }
 import ./peaks { Deflection }
 import ./samples { fixed, pin, roller, span_over, steel_frame }
-
-fn solve(model: Model) -> Results {
-  :solved(results) = analyze(model) else panic("it's unstable")
-  results
-}
+import ./solving { solve }
 
 fn checks_of(model: Model, span: Span) -> SpanChecks {
   solve(Model { ..model, spans: [span] }).spans[0]

@@ -5,6 +5,7 @@ import ./drawn { draw_frame, draw_sound_model, draw_span }
 import ./model { Joint, JointLoad, Model }
 import ./response { Reaction }
 import ./samples { pin }
+import ./solving { solve }
 
 // It may be anywhere in the list, and anything from just outside the frame to 1e300 away.
 fn with_datum(take model: Model, edit rng: Rng) -> Model {
@@ -13,11 +14,6 @@ fn with_datum(take model: Model, edit rng: Rng) -> Model {
   model.joints.insert(rng.between(0, model.joints.size), datum)
   model.supports.push(pin("O"))
   model
-}
-
-fn solve(model: Model) -> Results {
-  :solved(results) = analyze(model) else panic("it's unstable")
-  results
 }
 
 fn without<T: Copy>(items: [T], at: Size) -> List<T> { items[..at] + items[at + 1..] }

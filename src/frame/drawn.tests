@@ -109,10 +109,20 @@ pub fn draw_case(name: Str, frame: Model, edit rng: Rng) -> LoadCase {
   case
 }
 
+// Draws models until one of them stands.
+pub fn first_that_stands(draw: fn() -> Model) -> Model {
+  loop {
+    model = draw()
+    if analyze(model) is :solved(_) { return model }
+  }
+}
+
+// A frame that stands, and has no loads.
+pub fn draw_sound_frame(edit rng: Rng) -> Model { first_that_stands(() => draw_frame(edit rng)) }
+
 // A frame that stands, with the cases "dead" and "live", and the combination "both".
 pub fn draw_sound_model(edit rng: Rng) -> Model {
-  var model = draw_frame(edit rng)
-  while analyze(model) is :unstable(_) { model = draw_frame(edit rng) }
+  var model = draw_sound_frame(edit rng)
   model.cases = [draw_case("dead", model, edit rng), draw_case("live", model, edit rng)]
   factors: Map<Text, F64> = Map.of_pairs([("dead", 1.2), ("live", -1.6)])
   model.combinations = [Combination { name: "both", factors }]

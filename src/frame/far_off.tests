@@ -5,6 +5,7 @@ import ./mistakes { InvalidModel }
 import ./model { DistributedLoad, LoadCase, Model, PointLoad }
 import ./response { Response }
 import ./samples { fixed, steel_frame }
+import ./solving { respond }
 
 // `length` is as it's written, and `farthest` is about the size of the far one's coordinates.
 data Brackets { near: Model, far: Model, length: F64, farthest: F64 }
@@ -25,25 +26,22 @@ fn draw_brackets(edit rng: Rng) -> Brackets {
   Brackets { near, far, length: meters(length * scale.abs()), farthest: meters(x.hypot(y)) }
 }
 
-fn respond(frame: Model, places: [F64], stretches: [(F64, F64)]) -> Response {
-  case = LoadCase {
+// Unit loads across the bracket, at these places and over these stretches.
+fn across(places: [F64], stretches: [(F64, F64)]) -> LoadCase {
+  LoadCase {
     name: "load",
     point_loads: places.map(at => PointLoad { member: "AB", at, fy: -1.0, axes: :local }),
     distributed_loads: stretches.map(((from, to)) => {
       DistributedLoad { member: "AB", from, to, wy: -1.0, axes: :local }
     }),
   }
-
-  :solved(results) = analyze(Model { ..frame, cases: [case] }) else panic("it's unstable")
-  results.cases[0]
 }
 
 test "loads on a bracket give the same rows wherever it stands" (seed: u32) {
   var rng = random.new(seed)
   Brackets { near, far, length, .. } = draw_brackets(edit rng)
-  places = [0.0, length / 2.0, length]
-  whole = [(0.0, length)]
-  (found, wanted) = (respond(far, places, whole), respond(near, places, whole))
+  case = across([0.0, length / 2.0, length], [(0.0, length)])
+  (found, wanted) = (respond(far, case), respond(near, case))
 
   rows = found.members[0].sections(4)
   expect rows.size == wanted.members[0].sections(4).size
@@ -62,7 +60,7 @@ test "a narrow strip of load at a bracket's tip is accepted wherever it stands" 
   var rng = random.new(seed)
   Brackets { far, length, .. } = draw_brackets(edit rng)
   width = length * 10.0.pow(-8.5 + 4.0 * rng.float())
-  shear = respond(far, [], [(length - width, length)]).members[0].start.shear
+  shear = respond(far, across([], [(length - width, length)])).members[0].start.shear
   expect 0.0 < shear < 3.0 * width
 }
 
@@ -70,8 +68,11 @@ test "a load that's off a bracket by more than rounding is refused wherever it s
   var rng = random.new(seed)
   Brackets { far, length, farthest, .. } = draw_brackets(edit rng)
   for at in [-2e-9 * length, length + 2e-9 * length + 1e-15 * farthest] {
-    expect respond(far, [at], []) fails InvalidModel { mistake: :off_member(_, _, _), .. }
+    expect respond(far, across([at], [])) fails InvalidModel { mistake: :off_member(_, _, _), .. }
   }
 
-  expect respond(far, [], [(length, length)]) fails InvalidModel { mistake: :backward_load(_), .. }
+  expect respond(far, across([], [(length, length)])) fails InvalidModel {
+    mistake: :backward_load(_),
+    ..,
+  }
 }

@@ -1,11 +1,10 @@
-import ./analysis { analyze }
 import ./model { DistributedLoad, LoadCase, Model, PointLoad }
 import ./samples { beam, fixed, pin, roller }
+import ./solving { respond }
 
 fn loaded(frame: Model, points: [PointLoad], spreads: [DistributedLoad]) -> MemberForces {
-  cases = [LoadCase { name: "load", point_loads: points, distributed_loads: spreads }]
-  :solved(results) = analyze(Model { ..frame, cases }) else panic("it's unstable")
-  results.cases[0].members[0]
+  case = LoadCase { name: "load", point_loads: points, distributed_loads: spreads }
+  respond(frame, case).members[0]
 }
 
 // Writes each section as "at: axial shear moment".

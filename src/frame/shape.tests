@@ -1,19 +1,14 @@
 import random
-import ./analysis { analyze }
 import ./drawn { draw_sound_model, position }
 import ./model {
   Combination, DistributedLoad, Hinges, Joint, JointLoad, LoadCase, Member, Model, PointLoad,
 }
 import ./response { Inaccurate, Response }
 import ./samples { beam, ea, ei, fixed, pin, roller, two_bars }
-
-fn respond(model: Model, name: Str = "load") -> Response {
-  :solved(results) = analyze(model) else panic("it's unstable")
-  results.get(name) else panic("the case is missing")
-}
+import ./solving { respond, response_to }
 
 fn shape_under(frame: Model, case: LoadCase) -> Shape {
-  respond(Model { ..frame, cases: [case] }).shape("AB") else panic("AB is missing")
+  respond(frame, case).shape("AB") else panic("AB is missing")
 }
 
 fn along(loads: [DistributedLoad]) -> LoadCase {
@@ -39,7 +34,7 @@ test "a load along a member stretches it between ends that can't move" {
 }
 
 test "there's no movement off the member, and no shape for an unknown one" {
-  response = respond(Model { ..beam(4.0, [fixed("A")]), cases: [along([snow])] })
+  response = respond(beam(4.0, [fixed("A")]), along([snow]))
   expect response.shape("AB")?.movement(each(-0.1, 4.1, F64.nan())) is none
   expect response.shape("AB")?.movement(4.0 + 1e-12)?.y == response.displacements[1].y
   expect response.shape("BA") is none
@@ -59,7 +54,7 @@ test "a member with no ei stays straight, until any load leaves only its ends kn
   factors: Map<Text, F64> = Map.of_pairs([("hang", 1.0), ("load", 0.0)])
   model.combinations = [Combination { name: "both", factors }]
   name = each("hang", "load", "both")
-  response = respond(model, name)
+  response = response_to(name, model)
   (shape, tip) = (response.shape_of(0), response.displacements[1])
   shape.expect_at(0.0, 0.0, 0.0)
   shape.expect_at(5.0, tip.x, tip.y)
@@ -73,7 +68,7 @@ test "a member with no ei stays straight, until any load leaves only its ends kn
 test "a sag that overflows is refused, but only when it's asked for" {
   var model = Model { ..beam(600.0, [pin("A"), roller("B")], :both), cases: [along([snow])] }
   model.members[0].ei = 1e-305
-  response = respond(model)
+  response = response_to("load", model)
   expect response.shape("AB") fails Inaccurate { name: "load" }
 }
 
@@ -119,11 +114,11 @@ test "a point on any member moves as a joint there would" (seed: u32) {
   var rng = random.new(seed), model = draw_sound_model(edit rng)
   name = ["dead", "both"][rng.below(2)]
   index = rng.below(model.members.size)
-  shape = respond(model, name).shape_of(index)
+  shape = response_to(name, model).shape_of(index)
   at = shape.bar.length * (0.01 + 0.98 * rng.float())
 
   model.cut(index, at, shape.bar.length)
-  joint = respond(model, name).displacement("cut") else panic("the joint is missing")
+  joint = response_to(name, model).displacement("cut") else panic("the joint is missing")
   shape.expect_at(at, joint.x, joint.y)
 }
 
@@ -159,14 +154,14 @@ test "an overhang with no load on it lists no peak, on any frame" (seed: u32) {
   root = model.members.first_where(member => not member.hinges.at_start)?.start else return
   model.joints.push(Joint { name: "tip", x: 4.0 + rng.float(), y: 7.0 * rng.float() })
   model.members.push(Member { name: "arm", start: root, end: "tip", ea, ei })
-  expect respond(model, "both").shape("arm")?.movements().size == 2
+  expect response_to("both", model).shape("arm")?.movements().size == 2
 }
 
 test "no point of any member is further from the line between its ends than those listed" (
   seed: u32,
 ) {
   var rng = random.new(seed)
-  for shape in respond(draw_sound_model(edit rng), "both").shapes() {
+  for shape in response_to("both", draw_sound_model(edit rng)).shapes() {
     listed = shape.movements()
     expect listed.size <= 3
     expect shape.movements(200).all(point => shape.sag(point) <= shape.sag(listed[1]) + 1e-11)

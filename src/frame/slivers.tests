@@ -1,7 +1,7 @@
 // Cuts a short piece from a member of a random frame, which leaves the frame as sound as it was.
 import random
 import ./analysis { analyze }
-import ./drawn { draw_frame, position }
+import ./drawn { draw_sound_frame, position }
 import ./mistakes { InvalidModel }
 import ./model { Joint, Member, Model }
 
@@ -32,8 +32,7 @@ fn Model.dwarfs(self, length: F64) -> Bool {
 }
 
 test "a piece of any length is named if it's a sliver, and otherwise the frame stands" (seed: u32) {
-  var rng = random.new(seed), model = draw_frame(edit rng)
-  while analyze(model) is :unstable(_) { model = draw_frame(edit rng) }
+  var rng = random.new(seed), model = draw_sound_frame(edit rng)
   unit = 10.0.pow(F64(rng.between(-9, 9)))
   for edit joint in model.joints {
     joint = Joint { ..joint, x: joint.x * unit, y: joint.y * unit }

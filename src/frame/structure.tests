@@ -1,11 +1,11 @@
 import ./samples { beam, fixed, joints_at, pin, roller, steel_frame }
+import ./solving { complaint }
 
 // Returns what's wrong with a cantilever after a change.
-fn complaint(change: fn(edit Model)) -> Text {
+fn mistake_after(change: fn(edit Model)) -> Text {
   var model = beam(4.0, [fixed("A")])
   change(edit model)
-  _ = Structure(model) catch e { return "{e}" }
-  "nothing"
+  complaint(model)
 }
 
 test "names become positions, and a member gets its length and direction" {
@@ -18,28 +18,31 @@ test "names become positions, and a member gets its length and direction" {
 }
 
 test "a mistake in a joint is named" {
-  expect complaint(m => m.joints[1].name = "A") == `joint "A": its name is used twice`
-  expect complaint(m => m.joints[1].name = " ") == `joint " ": its name is blank`
-  expect complaint(m => m.joints[1].x = F64.nan()) == `joint "B": x must be a finite number`
-  expect complaint(m => m.joints[0].y = F64.infinity()) == `joint "A": y must be a finite number`
+  expect mistake_after(m => m.joints[1].name = "A") == `joint "A": its name is used twice`
+  expect mistake_after(m => m.joints[1].name = " ") == `joint " ": its name is blank`
+  expect mistake_after(m => m.joints[1].x = F64.nan()) == `joint "B": x must be a finite number`
+  expect mistake_after(m => m.joints[0].y = F64.infinity())
+    == `joint "A": y must be a finite number`
 }
 
 test "a mistake in a member is named" {
-  expect complaint(m => m.members[0].end = "Z") == `member "AB": there's no joint named "Z"`
-  expect complaint(m => m.joints[1].x = 0.0) == `member "AB": its two ends are at the same point`
-  expect complaint(m => m.members[0].ea = -1.0) == `member "AB": ea must be above zero`
-  expect complaint(m => m.members[0].ea = 0.0) == `member "AB": ea must be above zero`
-  expect complaint(m => m.members[0] = Member { ..m.members[0], ei: -1.0, hinges: :both })
+  expect mistake_after(m => m.members[0].end = "Z") == `member "AB": there's no joint named "Z"`
+  expect mistake_after(m => m.joints[1].x = 0.0)
+    == `member "AB": its two ends are at the same point`
+  expect mistake_after(m => m.members[0].ea = -1.0) == `member "AB": ea must be above zero`
+  expect mistake_after(m => m.members[0].ea = 0.0) == `member "AB": ea must be above zero`
+  expect mistake_after(m => m.members[0] = Member { ..m.members[0], ei: -1.0, hinges: :both })
     == `member "AB": ei must be above zero`
-  expect complaint(m => m.members[0].ei = F64.nan()) == `member "AB": ei must be a finite number`
-  expect complaint(m => m.members.push(m.members[0])) == `member "AB": its name is used twice`
-  expect complaint(m => m.joints = joints_at([(-1e308, 0.0), (1e308, 0.0)]))
+  expect mistake_after(m => m.members[0].ei = F64.nan())
+    == `member "AB": ei must be a finite number`
+  expect mistake_after(m => m.members.push(m.members[0])) == `member "AB": its name is used twice`
+  expect mistake_after(m => m.joints = joints_at([(-1e308, 0.0), (1e308, 0.0)]))
     == `member "AB": its length must be a finite number`
 }
 
 // Returns what's wrong with a frame that has these joints and members.
 fn complaint_about(points: [(F64, F64)], members: [Str]) -> Text {
-  complaint(m => m = steel_frame(points, members, []))
+  complaint(steel_frame(points, members, []))
 }
 
 test "a member may be a millionth of the frame's width or height, and no shorter" {
@@ -63,15 +66,15 @@ test "a frame that's wider than the largest float has no slivers for that" {
 
 test "only a member with two hinges can do without a bending stiffness" {
   hinges = each(Hinges.all)
-  found = complaint(m => m.members[0] = Member { ..m.members[0], ei: 0.0, hinges })
+  found = mistake_after(m => m.members[0] = Member { ..m.members[0], ei: 0.0, hinges })
   expect found == if hinges == :both { "nothing" } else { `member "AB": ei must be above zero` }
 }
 
 test "a mistake in a support is named" {
-  expect complaint(m => m.supports.push(pin("Z")))
+  expect mistake_after(m => m.supports.push(pin("Z")))
     == `the support at "Z": there's no joint named "Z"`
-  expect complaint(m => m.supports.push(pin("A")))
+  expect mistake_after(m => m.supports.push(pin("A")))
     == `the support at "A": that joint already has a support`
-  expect complaint(m => m.supports[0].holds = [])
+  expect mistake_after(m => m.supports[0].holds = [])
     == `the support at "A": it must hold at least one direction`
 }

@@ -2,9 +2,10 @@
 // matrix, and a rotation of its own for each hinged end. None of this calls the library's code.
 import random
 import ./analysis { analyze }
-import ./drawn { draw_case, draw_frame, position }
+import ./drawn { draw_case, draw_sound_frame, position }
 import ./model { Axes, Combination, Direction, LoadCase, Member, Model }
 import ./response { Response }
+import ./solving { solve }
 
 // A member, with the positions in the big matrix of its six end movements.
 data Element { member: Member, slots: List<Int>, length: F64, cos: F64, sin: F64 }
@@ -202,14 +203,13 @@ fn expect_same(response: Response, wanted: [F64]) {
 }
 
 test "random frames get the textbook's answers, and combinations are sums of them" (seed: u32) {
-  var rng = random.new(seed), model = draw_frame(edit rng)
-  while analyze(model) is :unstable(_) { model = draw_frame(edit rng) }
+  var rng = random.new(seed), model = draw_sound_frame(edit rng)
   model.cases = [draw_case("dead", model, edit rng), draw_case("wind", model, edit rng)]
   model.combinations = [
     Combination { name: "both", factors: Map.of_pairs([("wind", -1.5), ("dead", 0.9)]) },
   ]
 
-  :solved(results) = analyze(model) else panic("loads made it unstable")
+  results = solve(model)
   dead = textbook_numbers(model, model.cases[0])
   wind = textbook_numbers(model, model.cases[1])
   expect_same(results.cases[0], dead)

@@ -1,13 +1,8 @@
 import random
-import ./analysis { analyze }
 import ./drawn { draw_frame, forgotten_support, position }
 import ./model { Direction, Joint, Model, Support }
 import ./samples { pin, steel_frame }
-
-fn complaint(model: Model) -> Text {
-  _ = analyze(model) catch e { return "{e}" }
-  "nothing"
-}
+import ./solving { complaint }
 
 fn refusal(joint: Str, member: Str) -> Text {
   "the support at \"{joint}\": it's on \"{member}\", but no member is joined to it"
