@@ -4,6 +4,7 @@ import server/scenarios { CommandResult, run_command }
 import ./frame/response { Displacement, Reaction }
 import ./frame/sections { Section }
 import ./frame/solving { solve }
+import ./tables { all_rows, table_rows }
 
 const portal: Str = embed "../examples/portal.json"
 const sway: Str = embed "../examples/sway.json"
@@ -283,11 +284,10 @@ test "a beam at a map's coordinates is solved, with a pinned datum at the origin
   with_tool(() => {
     result = run_command("", input: with_datum)
     expect result.exit_code == 0
-    tables = rows(result.stdout).join("|")
-    expect tables.contains("|A 0 0 -0.00166667|B 0 -0.00958333 -0.00166667|C 0 -0.01 -0.00166667|")
-    expect tables.contains("|A 0 0 0|C 0 0 0|O 0 0 0|")
-    (_, some(forces)) = result.stdout.cut_text("Member forces\n") else panic("they're missing")
-    expect rows(forces)[1..].all(row => row.ends_with(" 0 0 0"))
+    expect table_rows(result.stdout, "Joint movements")[..3]
+      == ["A 0 0 -0.00166667", "B 0 -0.00958333 -0.00166667", "C 0 -0.01 -0.00166667"]
+    expect table_rows(result.stdout, "Reactions") == ["A 0 0 0", "C 0 0 0", "O 0 0 0"]
+    expect table_rows(result.stdout, "Member forces").all(row => row.ends_with(" 0 0 0"))
   })
 }
 
@@ -314,19 +314,13 @@ fn titles(tables: Str) -> List<Text> {
   tables.lines().filter(line => line.starts_with("==")).map(line => "{line.trim_chars("=").trim()}")
 }
 
-// Each line of the tables, with one space between its cells.
-fn rows(tables: Str) -> List<Text> { tables.lines().map(line => line.words().list().join(" ")) }
-
-fn span_rows(tables: Str) -> List<Text> {
-  (_, some(checks)) = tables.cut_text("Span checks\n") else panic("there are no span checks")
-  copy rows(checks)[1..]
-}
+fn span_rows(tables: Str) -> List<Text> { table_rows(tables, "Span checks") }
 
 test "--only prints a combination with all its loads, and without its cases" with scenarios {
   with_tool(() => {
     result = run_command("--only service", input: overhang)
     expect result.exit_code == 0 and titles(result.stdout) == ["Combination service"]
-    expect rows(result.stdout).has("A 0 27 0") and rows(result.stdout).has("B 0 27 0")
+    expect table_rows(result.stdout, "Reactions") == ["A 0 27 0", "B 0 27 0"]
     expect span_rows(result.stdout) == ["floor service -0.0151875 AB 3 0.0166667 0.91125 ok"]
   })
 }
@@ -355,7 +349,7 @@ test "--only leaves the span checks out if no span has a chosen name" with scena
   with_tool(() => {
     tables = run_command(options, input: overhang)
     expect tables.exit_code == 0 and titles(tables.stdout) == ["Combination ULS 1"]
-    expect rows(tables.stdout).filter(row => row.starts_with("AB 3 "))
+    expect all_rows(tables.stdout).filter(row => row.starts_with("AB 3 "))
       == ["AB 3 0 0 58.05", "AB 3 0 -0.0217688"]
     expect not tables.stdout.contains("Span checks")
 

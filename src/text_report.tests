@@ -11,6 +11,7 @@ import ./frame/model {
 import ./frame/samples { beam, fixed, pin, roller, span_over, steel_frame }
 import ./frame/solving { solve }
 import ./frame/stability { Movement, Restraint }
+import ./tables { all_rows, cells_of, table_rows }
 
 fn mechanism(joint: Str, is_positive: Bool) -> Mechanism {
   Mechanism {
@@ -32,16 +33,12 @@ test "each mechanism is put in words" {
     """
 }
 
-// The cells in each row of the tables, without their titles and headings.
-fn printed_rows(outcome: Outcome, divisions: Int = 1) -> List<List<Text>> {
-  var rows = List<List<Text>>()
-  for block in text_report(outcome, divisions).split_text("\n\n") {
-    for i, line in block.lines() {
-      if i >= 2 { rows.push(line.words().map(word => Text(word))) }
-    }
-  }
+fn printed_rows(model: Model, divisions: Int = 1) -> List<Text> {
+  all_rows(text_report(analyze(model), divisions))
+}
 
-  rows
+fn printed_cells(model: Model, divisions: Int = 1) -> List<List<Text>> {
+  printed_rows(model, divisions).map(line => cells_of(line))
 }
 
 // The rows for a cantilever whose tip moves by a millionth of a load in x, or of one in y. It's
@@ -51,7 +48,7 @@ fn cantilever_rows(fx: F64, fy: F64) -> List<Text> {
   model.members[0].ea = 1e9
   model.members[0].ei = 1e15 / 3.0
   model.cases = [LoadCase { name: "load", joint_loads: [JointLoad { joint: "B", fx, fy }] }]
-  printed_rows(analyze(model)).map(cells => cells.join(" "))
+  printed_rows(model)
 }
 
 test "a tiny bend is shown beside a stretch" {
@@ -96,7 +93,7 @@ fn rows_under(
   settlements: [Settlement] = [],
 ) -> List<Text> {
   cases = [LoadCase { name: "load", joint_loads, settlements }]
-  printed_rows(analyze(Model { ..frame, cases })).map(cells => cells.join(" "))
+  printed_rows(Model { ..frame, cases })
 }
 
 fn weight(joint: Str) -> JointLoad { JointLoad { joint, fy: -10.0 } }
@@ -180,7 +177,7 @@ test "a load along a sloping member leaves clean zeros across it" {
   var frame = steel_frame([(0.0, 0.0), (3.0, 4.0)], ["AB"], [fixed("A"), fixed("B")])
   point_loads = [PointLoad { member: "AB", at: 2.0, fx: 3.0, fy: 4.0 }]
   frame.cases = [LoadCase { name: "load", point_loads }]
-  expect printed_rows(analyze(frame))[4..].all(cells => cells[3..] == ["0", "0"])
+  expect printed_cells(frame)[4..].all(cells => cells[3..] == ["0", "0"])
 }
 
 test "a rigid member's real forces are shown when it settles as one body" {
@@ -251,7 +248,7 @@ fn is_same_row(found: [Text], wanted: [Text]) -> Bool {
 // rounding decides whether a peak at a member's very end gets a row of its own.
 fn drawn_rows(model: Model) -> List<List<Text>> {
   var rows = List<List<Text>>()
-  for cells in printed_rows(analyze(model)) {
+  for cells in printed_cells(model) {
     is_repeat = rows.last() is some(last) and is_same_row(cells, last)
     if cells[0].to_int() is not none and not is_repeat { rows.push(cells) }
   }
@@ -325,9 +322,7 @@ test "an overhang with no load on it has clean zeros, on any frame" (seed: u32) 
     root = model.joints[model.joints.size - 1]
   }
 
-  for cells in printed_rows(analyze(model), 2).last_items(6) {
-    expect cells[2..] == ["0", "0", "0"]
-  }
+  for cells in printed_cells(model, 2).last_items(6) { expect cells[2..] == ["0", "0", "0"] }
 }
 
 // A row's name, and its numbers. A hinged joint's rotation is none.
@@ -359,7 +354,7 @@ test "the tables for a random frame have the library's numbers, to six digits" (
   results = solve(model)
 
   wanted = (results.cases + results.combinations).flat_map(response => wanted_rows(response, 3))
-  rows = printed_rows(:solved(results), 3)
+  rows = printed_cells(model, 3)
   expect rows.size == wanted.size
   for i, cells in rows {
     expect cells[0] == wanted[i].name and cells.size == 1 + wanted[i].values.size
@@ -386,15 +381,13 @@ test "a name can't send control characters to the terminal" {
   expect not text_report(outcome, 1, each(false, true)).contains("\u{1b}")
 }
 
-// The rows of the last table with this title.
-fn table_rows(model: Model, title: Str, divisions: Int = 1) -> List<Text> {
-  blocks = text_report(analyze(model), divisions, true).split_text("\n\n").map(block => Text(block))
-  block = blocks.last_where(block => block.starts_with(title)) else panic("there's no such table")
-  block.lines()[2..].map(line => line.words().list().join(" "))
+// The model's report, with its member movements.
+fn full_report(model: Model, divisions: Int = 1) -> Text {
+  text_report(analyze(model), divisions, true)
 }
 
 fn movement_rows(frame: Model, case: LoadCase, divisions: Int = 1) -> List<Text> {
-  table_rows(Model { ..frame, cases: [case] }, "Member movements", divisions)
+  table_rows(full_report(Model { ..frame, cases: [case] }, divisions), "Member movements")
 }
 
 fn spread(loads: [DistributedLoad]) -> LoadCase {
@@ -456,15 +449,13 @@ test "the member movements of a random frame are the library's, to six digits" (
     shape.movements(3).map(moved => row([shape.name(), "{moved.at}", "{moved.x}", "{moved.y}"]))
   })
 
-  rows = table_rows(model, "Member movements", 3)
+  rows = table_rows(full_report(model, 3), "Member movements")
   expect rows.size == wanted.size
-  for i, line in rows {
-    expect is_same_row(line.words().map(word => Text(word)), wanted[i])
-  }
+  for i, line in rows { expect is_same_row(cells_of(line), wanted[i]) }
 }
 
 fn span_row(frame: Model, case: LoadCase, span: Span) -> Text {
-  table_rows(Model { ..frame, cases: [case], spans: [span] }, "Span checks")[0]
+  table_rows(full_report(Model { ..frame, cases: [case], spans: [span] }), "Span checks")[0]
 }
 
 test "a span that only follows a settlement shows clean zeros, at its start" {
@@ -507,9 +498,9 @@ fn draw_hanging_model(edit rng: Rng) -> Model {
 
 test "a span's check is the same when its whole frame swings hugely far" (seed: u32) {
   var rng = random.new(seed), model = draw_hanging_model(edit rng)
-  wanted = printed_rows(analyze(model)).last_items(1)[0]
+  wanted = printed_cells(model).last_items(1)[0]
   model.members[model.members.size - 1].ei = 10.0.pow(-10.0 - 3.0 * rng.float())
-  expect is_same_row(printed_rows(analyze(model)).last_items(1)[0], wanted)
+  expect is_same_row(printed_cells(model).last_items(1)[0], wanted)
 }
 
 test "a span that moves as one body shows clean zeros, on any frame" (seed: u32) {
@@ -520,7 +511,7 @@ test "a span that moves as one body shows clean zeros, on any frame" (seed: u32)
     LoadCase { name: "live", settlements: [settlement] },
   ]
 
-  cells = printed_rows(analyze(model)).last_items(1)[0]
+  cells = printed_cells(model).last_items(1)[0]
   expect cells[1] == model.spans[0].under[0] and cells[2] == "0" and cells[6] == "0"
 }
 
