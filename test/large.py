@@ -1,41 +1,22 @@
 #!/usr/bin/env python3
 """Runs the built program on a tower of 200 stories and 20 bays, with its joints in a random order."""
-import json, math, os, random, subprocess
-
-BAYS, STORIES = 20, 200
-
-
-def tower(hinges):
-    def member(a, b):
-        return {"name": f"{a}-{b}", "start": a, "end": b, "ea": 2e6, "ei": 4e4, "hinges": hinges}
-
-    lines, floors = range(BAYS + 1), range(1, STORIES + 1)
-    joints = [{"name": f"{i},{j}", "x": 6 * i, "y": 3 * j} for i in lines for j in [0, *floors]]
-    random.Random(1).shuffle(joints)
-    columns = [member(f"{i},{j - 1}", f"{i},{j}") for i in lines for j in floors]
-    beams = [member(f"{i},{j}", f"{i + 1},{j}") for i in range(BAYS) for j in floors]
-    return {
-        "joints": joints,
-        "members": columns + beams,
-        "supports": [{"joint": f"{i},0", "holds": ["x", "y", "rotation"]} for i in lines],
-        "cases": [
-            {"name": "dead", "distributed_loads": [{"member": b["name"], "wy": -10} for b in beams]},
-            {"name": "wind", "joint_loads": [{"joint": f"0,{j}", "fx": 5} for j in floors]},
-        ],
-        "combinations": [{"name": "storm", "factors": {"dead": 1.2, "wind": 1.5}}],
-    }
+import math, random
+from towers import BAYS, BEAMS, FLOORS, STORIES, analyze, tower
 
 
-def analyze(model, exit_code, *options):
-    run = subprocess.run(
-        [os.environ["PROGRAM"], "--json", *options],
-        input=json.dumps(model), capture_output=True, text=True, timeout=60,
-    )
-    assert run.returncode == exit_code, run.stderr
-    return json.loads(run.stdout)
+def loaded_tower(hinges):
+    model = tower(hinges)
+    random.Random(1).shuffle(model["joints"])
+    beams = model["members"][-len(BEAMS):]
+    model["cases"] = [
+        {"name": "dead", "distributed_loads": [{"member": b["name"], "wy": -10} for b in beams]},
+        {"name": "wind", "joint_loads": [{"joint": f"0,{j}", "fx": 5} for j in FLOORS]},
+    ]
+    model["combinations"] = [{"name": "storm", "factors": {"dead": 1.2, "wind": 1.5}}]
+    return model
 
 
-reactions = analyze(tower("neither"), 0)["combinations"][0]["reactions"]
+reactions = analyze(loaded_tower("neither"), 0)["combinations"][0]["reactions"]
 weight, gust = 1.2 * 10 * 6 * BAYS * STORIES, 1.5 * 5
 assert math.isclose(sum(r["fx"] for r in reactions), -gust * STORIES)
 assert math.isclose(sum(r["fy"] for r in reactions), weight)
@@ -45,8 +26,8 @@ assert math.isclose(
 )
 
 # Every beam is a span, and so is the whole height of one column, which sways too far.
-model = tower("neither")
-beams = model["members"][-BAYS * STORIES:]
+model = loaded_tower("neither")
+beams = model["members"][-len(BEAMS):]
 model["spans"] = [
     {"name": b["name"], "start": b["start"], "members": [b["name"]], "limit": 360, "under": ["dead", "storm"]}
     for b in beams
@@ -68,7 +49,7 @@ assert [span["checks"] for span in storm["spans"][:-1]] == [span["checks"][1:] f
 assert storm["spans"][-1] == report["spans"][-1]
 
 # With every member hinged, each floor slides by itself.
-mechanisms = analyze(tower("both"), 1)["mechanisms"]
+mechanisms = analyze(loaded_tower("both"), 1)["mechanisms"]
 assert sorted(sorted((m["joint"], m["direction"]) for m in each["movements"]) for each in mechanisms) == sorted(
     sorted((f"{i},{j}", "x") for i in range(BAYS + 1)) for j in range(1, STORIES + 1)
 )

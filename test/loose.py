@@ -1,36 +1,12 @@
 #!/usr/bin/env python3
 """Times the built program on towers of 200 stories and 20 bays, as a drawing's export leaves them."""
-import json, os, random, subprocess
+import random
 from collections import Counter
-
-GRID = [(i, j) for i in range(21) for j in range(201)]
-ENDS = [((i, j - 1), (i, j)) for i, j in GRID if j] + [((i - 1, j), (i, j)) for i, j in GRID if i and j]
-
-
-def joint(name, spot):
-    return {"name": name, "x": 6 * spot[0], "y": 3 * spot[1]}
-
-
-def tower(unmerged=(), hinges="neither", holds=("x", "y", "rotation")):
-    """The members whose positions are in `unmerged` have two joints of their own."""
-    joints, members = {}, []
-    for k, spots in enumerate(ENDS):
-        names = [f"m{k}.{e}" if k in unmerged else str(spot) for e, spot in enumerate(spots)]
-        joints.update(zip(names, spots))
-        members.append({"name": f"m{k}", "start": names[0], "end": names[1], "ea": 2e6, "ei": 4e4, "hinges": hinges})
-    return {
-        "joints": [joint(name, spot) for name, spot in joints.items()],
-        "members": members,
-        "supports": [{"joint": name, "holds": holds} for name, spot in joints.items() if spot[1] == 0],
-    }
+from towers import ENDS, analyze, joint, tower
 
 
 def mechanisms(model):
-    run = subprocess.run(
-        [os.environ["PROGRAM"], "--json"], input=json.dumps(model), capture_output=True, text=True, timeout=10
-    )
-    assert run.returncode == 1, run.stderr
-    return json.loads(run.stdout)["mechanisms"]
+    return analyze(model, 1, seconds=10)["mechanisms"]
 
 
 def place(part):
@@ -55,7 +31,7 @@ for hinges, holds in [("neither", ["x", "y"]), ("neither", ["y"]), ("both", ["x"
     floors = rng.sample(range(200), rng.randint(50, 200))
     strays = {21 * 200 + 200 * rng.randrange(20) + floor for floor in floors}
     leftovers = rng.sample(LEFTOVERS, rng.randint(5_000, 16_400))
-    model = tower(strays, hinges, holds)
+    model = tower(hinges, holds, strays)
     model["joints"] += leftovers
     rng.shuffle(model["joints"])
 
