@@ -8,7 +8,7 @@ import ./frame/model {
   Combination, DistributedLoad, Hinges, Joint, JointLoad, LoadCase, Member, Model, PointLoad,
   Settlement, Span, Support,
 }
-import ./frame/samples { beam, fixed, pin, roller, span_over, steel_frame }
+import ./frame/samples { along, beam, fixed, pin, roller, span_over, steel_frame }
 import ./frame/solving { solve }
 import ./frame/stability { Movement, Restraint }
 import ./tables { all_rows, cells_of, table_rows }
@@ -390,15 +390,11 @@ fn movement_rows(frame: Model, case: LoadCase, divisions: Int = 1) -> List<Text>
   table_rows(full_report(Model { ..frame, cases: [case] }, divisions), "Member movements")
 }
 
-fn spread(loads: [DistributedLoad]) -> LoadCase {
-  LoadCase { name: "load", distributed_loads: loads }
-}
-
 test "a rafter's movements come from both bending and stretching" {
   points = [(0.0, 0.0), (0.0, 4.0), (4.0, 7.0), (8.0, 4.0), (8.0, 0.0)]
   gable = steel_frame(points, ["AB", "BC", "CD", "ED"], [pin("A"), pin("E")])
   snow = DistributedLoad { member: "BC", from: 1.0, wy: -4.0, wy_end: -10.0 }
-  expect movement_rows(gable, spread([snow]), 2).filter(line => line.starts_with("BC")) == [
+  expect movement_rows(gable, along(snow), 2).filter(line => line.starts_with("BC")) == [
     "BC 0 -7.52468e-05 -7.52e-05",
     "BC 2.5 0.00398529 -0.00554392",
     "BC 2.98415 0.00453311 -0.00628148",
@@ -408,7 +404,7 @@ test "a rafter's movements come from both bending and stretching" {
 
 test "an ordinary sag is shown beside a huge movement" {
   case = LoadCase {
-    ..spread([DistributedLoad { member: "BC", wy: -12.0 }]),
+    ..along(DistributedLoad { member: "BC", wy: -12.0 }),
     joint_loads: [weight("A")],
   }
 
@@ -426,19 +422,23 @@ test "a member that bends hugely still shows its stretch, and its ordinary end" 
 test "a member's movements have clean zeros where its loads cancel or run along it" {
   var frame = steel_frame([(0.0, 0.0), (3.0, 4.0)], ["AB"], [fixed("A"), fixed("B")])
   frame.members[0].ei = each(1e4, 0.01)
-  case = each(spread([0.1, 0.2, -0.3].map(wy => DistributedLoad { member: "AB", wy })), LoadCase {
-    name: "load",
-    point_loads: [1.0, -1.0].map(side => {
-      PointLoad { member: "AB", at: 2.5 + 1.1 * side, fx: 3.0 * side, fy: 4.0 * side }
-    }),
-  })
+  distributed_loads = [0.1, 0.2, -0.3].map(wy => DistributedLoad { member: "AB", wy })
+  case = each(
+    LoadCase { name: "load", distributed_loads },
+    LoadCase {
+      name: "load",
+      point_loads: [1.0, -1.0].map(side => {
+        PointLoad { member: "AB", at: 2.5 + 1.1 * side, fx: 3.0 * side, fy: 4.0 * side }
+      }),
+    },
+  )
 
   expect movement_rows(frame, case, 2) == ["AB 0 0 0", "AB 2.5 0 0", "AB 5 0 0"]
 }
 
 test "a peak that six digits can't tell from a division isn't repeated" {
   snow = DistributedLoad { member: "AB", wy: -2.0, wy_end: -2.00005 }
-  expect movement_rows(beam(6.0, [pin("A"), roller("B")]), spread([snow]), 2).size == 3
+  expect movement_rows(beam(6.0, [pin("A"), roller("B")]), along(snow), 2).size == 3
 }
 
 test "the member movements of a random frame are the library's, to six digits" (seed: u32) {
@@ -470,14 +470,14 @@ test "a truss's loaded member lists only its ends" {
   for edit member in truss.members { (member.hinges, member.ei) = (:both, 0.0) }
   (case, count) = each(
     (LoadCase { name: "hang", joint_loads: [JointLoad { joint: "B", fy: -60.0 }] }, 3),
-    (spread([DistributedLoad { member: "BC", wy: -1.0 }]), 2),
+    (along(DistributedLoad { member: "BC", wy: -1.0 }), 2),
   )
 
   expect movement_rows(truss, case, 2).count(line => line.starts_with("BC")) == count
 }
 
 test "a span's ordinary check is shown beside a huge movement" {
-  var case = spread([DistributedLoad { member: "BC", wy: -12.0 }])
+  var case = along(DistributedLoad { member: "BC", wy: -12.0 })
   case.joint_loads = [weight("A")]
   expect span_row(two_spans(1e-10, [fixed("B"), fixed("C")]), case, span_over("B", ["BC"], 360.0))
     == "S load -0.0008 BC 2 0.0111111 0.072 ok"

@@ -5,130 +5,86 @@ import ./model {
 }
 import ./response { Inaccurate }
 import ./samples {
-  beam, divided_beam, ea, ei, fixed, joints_at, member, pin, portal, roller, steel_frame, two_bars,
+  along, at_point, beam, divided_beam, ea, ei, fixed, joints_at, member, on_joint, pin, portal,
+  roller, settling, two_bars,
 }
-import ./solving { complaint, respond, response_to, solve }
+import ./solving { complaint, expect_near, movement_of, reaction_at, respond, response_to, solve }
 import ./stability { Movement, Restraint }
-
-fn on_joint(load: JointLoad) -> LoadCase { LoadCase { name: "load", joint_loads: [load] } }
-fn at_point(load: PointLoad) -> LoadCase { LoadCase { name: "load", point_loads: [load] } }
-fn along(load: DistributedLoad) -> LoadCase { LoadCase { name: "load", distributed_loads: [load] } }
-
-fn settling(joint: Str, direction: Direction, amount: F64) -> LoadCase {
-  LoadCase { name: "load", settlements: [Settlement { joint, direction, amount }] }
-}
-
-fn Response.moved(self, joint: Str) -> List<F64> {
-  found = @displacement(joint) else panic("no such joint")
-  if found.rotation is some(rotation) { [found.x, found.y, rotation] } else { [found.x, found.y] }
-}
-
-fn Response.held(self, joint: Str) -> List<F64> {
-  found = @reaction(joint) else panic("no such support")
-  [found.fx, found.fy, found.moment]
-}
-
-fn expect_near(found: [F64], wanted: [F64]) {
-  expect found.size == wanted.size
-  for i, value in wanted {
-    expect (found[i] - value).abs() <= 1e-10 * value.abs() + 1e-13
-  }
-}
 
 test "a cantilever with a load at its tip" {
   response = respond(beam(4.0, [fixed("A")]), on_joint(JointLoad { joint: "B", fx: 5.0, fy: -3.0 }))
-  expect_near(response.moved("B"), [20.0 / ea, -3.0 * 64.0 / (3.0 * ei), -3.0 * 16.0 / (2.0 * ei)])
-  expect_near(response.held("A"), [-5.0, 3.0, 12.0])
+  expect_near(movement_of(response, "B"), [
+    20.0 / ea,
+    -3.0 * 64.0 / (3.0 * ei),
+    -3.0 * 16.0 / (2.0 * ei),
+  ])
+  expect_near(reaction_at(response, "A"), [-5.0, 3.0, 12.0])
   expect response.reaction("B") is none
 }
 
 test "a load on a support goes straight into it" {
   load = JointLoad { joint: "A", fx: 1.0, fy: 2.0, moment: 3.0 }
   response = respond(beam(4.0, [fixed("A"), fixed("B")]), on_joint(load))
-  expect response.held("A") == [-1.0, -2.0, -3.0]
+  expect reaction_at(response, "A") == [-1.0, -2.0, -3.0]
 }
 
 test "a frame may be one supported joint, or nothing at all" {
   lone = Model { joints: joints_at([(2.0, 3.0)]), members: [], supports: [pin("A")] }
-  expect respond(lone, on_joint(JointLoad { joint: "A", fx: 1.0 })).held("A") == [-1.0, 0.0, 0.0]
-  expect respond(lone, settling("A", :y, -0.5)).moved("A") == [0.0, -0.5]
+  expect reaction_at(respond(lone, on_joint(JointLoad { joint: "A", fx: 1.0 })), "A")
+    == [-1.0, 0.0, 0.0]
+  expect movement_of(respond(lone, settling("A", :y, -0.5)), "A") == [0.0, -0.5]
   expect respond(Model { joints: [], members: [] }, LoadCase { name: "none" }).reactions.is_empty()
 }
 
 test "a uniform load on a beam, with each kind of end" {
   load = along(DistributedLoad { member: "AB", wy: -2.0 })
   ends = [fixed("A"), fixed("B")]
-  expect_near(respond(beam(6.0, ends), load).held("A"), [0.0, 6.0, 6.0])
-  expect_near(respond(beam(6.0, ends, :end), load).held("A"), [0.0, 7.5, 9.0])
-  expect_near(respond(beam(6.0, ends, :start), load).held("B"), [0.0, 7.5, -9.0])
-  expect_near(respond(beam(6.0, ends, :both), load).held("B"), [0.0, 6.0, 0.0])
-  expect_near(respond(beam(6.0, [pin("A"), roller("B")]), load).moved("B"), [0.0, 0.0, 18.0 / ei])
+  expect_near(reaction_at(respond(beam(6.0, ends), load), "A"), [0.0, 6.0, 6.0])
+  expect_near(reaction_at(respond(beam(6.0, ends, :end), load), "A"), [0.0, 7.5, 9.0])
+  expect_near(reaction_at(respond(beam(6.0, ends, :start), load), "B"), [0.0, 7.5, -9.0])
+  expect_near(reaction_at(respond(beam(6.0, ends, :both), load), "B"), [0.0, 6.0, 0.0])
+  expect_near(movement_of(respond(beam(6.0, [pin("A"), roller("B")]), load), "B"), [
+    0.0,
+    0.0,
+    18.0 / ei,
+  ])
 }
 
 test "point, triangular and partial loads on a beam with fixed ends" {
   frame = beam(6.0, [fixed("A"), fixed("B")])
   point = at_point(PointLoad { member: "AB", at: 2.0, fx: 3.0, fy: -27.0 })
-  expect_near(respond(frame, point).held("A"), [-2.0, 20.0, 24.0])
+  expect_near(reaction_at(respond(frame, point), "A"), [-2.0, 20.0, 24.0])
   couple = at_point(PointLoad { member: "AB", at: 3.0, moment: 8.0 })
-  expect_near(respond(frame, couple).held("A"), [0.0, 2.0, 2.0])
+  expect_near(reaction_at(respond(frame, couple), "A"), [0.0, 2.0, 2.0])
   triangle = along(DistributedLoad { member: "AB", wy_end: -10.0 })
-  expect_near(respond(frame, triangle).held("B"), [0.0, 21.0, -18.0])
+  expect_near(reaction_at(respond(frame, triangle), "B"), [0.0, 21.0, -18.0])
   half = along(DistributedLoad { member: "AB", wy: -16.0, from: 3.0 })
-  expect_near(respond(frame, half).held("A"), [0.0, 9.0, 15.0])
+  expect_near(reaction_at(respond(frame, half), "A"), [0.0, 9.0, 15.0])
 }
 
 test "a load on a sloping member follows the frame's axes or its own" {
   frame = Model { ..beam(1.0, [fixed("A")]), joints: joints_at([(0.0, 0.0), (3.0, 4.0)]) }
   weight = DistributedLoad { member: "AB", wy: -2.0 }
-  expect_near(respond(frame, along(weight)).held("A"), [0.0, 10.0, 15.0])
+  expect_near(reaction_at(respond(frame, along(weight)), "A"), [0.0, 10.0, 15.0])
   pressure = DistributedLoad { ..weight, axes: :local }
-  expect_near(respond(frame, along(pressure)).held("A"), [-8.0, 6.0, 25.0])
-}
-
-test "a load at the tip is accepted, though rounding has shortened the member" {
-  frame = Model { ..beam(1.0, [fixed("A")]), joints: joints_at([(0.1, 0.0), (0.3, 0.0)]) }
-  load = at_point(PointLoad { member: "AB", at: 0.2, fy: -5.0 })
-  expect_near(respond(frame, load).held("A"), [0.0, 5.0, 1.0])
-}
-
-fn bracket(from: F64, to: F64) -> Model {
-  steel_frame([(from, 0.0), (to, 0.0)], ["AB"], [fixed("A")])
-}
-
-test "at a map's coordinates, a load on a bracket's tip is accepted, and one beyond it isn't" {
-  frame = bracket(5412345.2, 5412345.6)
-  point = PointLoad { member: "AB", at: 0.4, fy: -1.0 }
-  (case, wanted): (LoadCase, List<F64>) = each(
-    (at_point(point), [0.0, 1.0, 0.4]),
-    (along(DistributedLoad { member: "AB", wy: -10.0, to: 0.4 }), [0.0, 4.0, 0.8]),
-  )
-
-  expect respond(frame, case).held("A").map(value => value.round_to(7)) == wanted
-  expect respond(frame, at_point(PointLoad { ..point, at: 0.400001 })) fails InvalidModel { .. }
-}
-
-test "at a map's coordinates, a load on a bracket's tip gives it no third row" {
-  load = at_point(PointLoad { member: "AB", at: 0.3, fy: -1.0 })
-  sections = respond(bracket(5412345.1, 5412345.4), load).members[0].sections()
-  expect sections.map(it => (it.at.round_to(7), it.shear.round_to(7)))
-    == [(0.0, 1.0), (0.3, 1.0), (0.3, 0.0)]
+  expect_near(reaction_at(respond(frame, along(pressure)), "A"), [-8.0, 6.0, 25.0])
 }
 
 test "a support that sinks or turns bends a beam with fixed ends" {
   frame = beam(5.0, [fixed("A"), fixed("B")])
   sunk = respond(frame, settling("B", :y, -0.01))
-  expect sunk.moved("B") == [0.0, -0.01, 0.0]
-  expect_near(sunk.held("A"), [0.0, 0.12 * ei / 125.0, 0.06 * ei / 25.0])
+  expect movement_of(sunk, "B") == [0.0, -0.01, 0.0]
+  expect_near(reaction_at(sunk, "A"), [0.0, 0.12 * ei / 125.0, 0.06 * ei / 25.0])
   turned = respond(frame, settling("B", :rotation, 0.01))
-  expect_near(turned.held("B"), [0.0, -0.06 * ei / 25.0, 0.04 * ei / 5.0])
+  expect_near(reaction_at(turned, "B"), [0.0, -0.06 * ei / 25.0, 0.04 * ei / 5.0])
 }
 
 test "a frame with just enough supports follows a settlement without any force" {
   var frame = portal([pin("A"), roller("D")])
   frame.members[2].ea = each(ea, ea * 1e15)
   response = respond(frame, settling("D", :y, -0.02))
-  expect_near(response.moved("C"), [0.015, -0.02, -0.005])
-  expect_near(response.held("A"), [0.0, 0.0, 0.0])
+  expect_near(movement_of(response, "C"), [0.015, -0.02, -0.005])
+  expect_near(reaction_at(response, "A"), [0.0, 0.0, 0.0])
 }
 
 test "a combination scales and adds its cases, settlements included" {
@@ -143,8 +99,8 @@ test "a combination scales and adds its cases, settlements included" {
   combinations = [Combination { name: "storm", factors }]
   model = Model { ..beam(5.0, [fixed("A"), roller("B")]), cases, combinations }
   storm = response_to("storm", model)
-  expect_near(storm.held("A"), [6.0, 1.5 * 6.25 + 0.5 * 6.0, 1.5 * 6.25 + 0.5 * 30.0])
-  expect storm.moved("B")[1] == -0.25
+  expect_near(reaction_at(storm, "A"), [6.0, 1.5 * 6.25 + 0.5 * 6.0, 1.5 * 6.25 + 0.5 * 30.0])
+  expect movement_of(storm, "B")[1] == -0.25
 }
 
 test "settlements of one support add up, and each combination has its own, in order" {
@@ -164,14 +120,14 @@ test "settlements of one support add up, and each combination has its own, in or
   results = solve(model)
   responses = results.cases + results.combinations
   expect responses.map(response => response.name) == ["twice", "heave", "both", "one", "neither"]
-  expect responses.map(response => response.moved("B")[1]) == [-0.75, 2.0, -0.5, 0.75, 0.0]
+  expect responses.map(response => movement_of(response, "B")[1]) == [-0.75, 2.0, -0.5, 0.75, 0.0]
 }
 
 test "a truss is solved, though its joints have no rotation" {
   frame = two_bars((0.0, 0.0), (4.0, 3.0), (8.0, 0.0))
   response = respond(frame, on_joint(JointLoad { joint: "B", fy: -12.0 }))
-  expect_near(response.moved("B"), [0.0, -10.0 * 5.0 / ea / 0.6])
-  expect_near(response.held("A"), [8.0, 6.0, 0.0])
+  expect_near(movement_of(response, "B"), [0.0, -10.0 * 5.0 / ea / 0.6])
+  expect_near(reaction_at(response, "A"), [8.0, 6.0, 0.0])
   strut = response.member("BC") else panic("it's missing")
   expect_near([strut.start.axial, strut.end.axial], [-10.0, -10.0])
 }
@@ -188,8 +144,8 @@ test "a moment spins a joint where every member is hinged, unless a support hold
   expect spin.movements == [Movement { joint: "A", direction: :rotation, is_positive: true }]
 
   frame.supports[0] = fixed("A")
-  expect respond(frame, twist).held("A") == [0.0, 0.0, -2.0]
-  expect respond(frame, twist).moved("A") == [0.0, 0.0, 0.0]
+  expect reaction_at(respond(frame, twist), "A") == [0.0, 0.0, -2.0]
+  expect movement_of(respond(frame, twist), "A") == [0.0, 0.0, 0.0]
 }
 
 // A triangle of hinged bars, with its apex at B.
@@ -233,7 +189,7 @@ test "a spinning joint is named along with the frame's other mechanisms" {
 test "moments that cancel on one hinged joint don't spin it" {
   moments: List<F64> = each([2.0, -2.0], [0.1, 0.2, -0.3])
   joint_loads = moments.map(moment => JointLoad { joint: "B", moment })
-  expect respond(truss(), LoadCase { name: "load", joint_loads }).moved("B") == [0.0, 0.0]
+  expect movement_of(respond(truss(), LoadCase { name: "load", joint_loads }), "B") == [0.0, 0.0]
 }
 
 type Cent = Int where -1 <= it <= 1
@@ -254,8 +210,8 @@ test "a beam that's 1e18 times as stiff as its columns acts as a rigid one" {
   for edit member in frame.members { member.ea = ea * 1e18 }
   frame.members[1].ei = ei * 1e18
   response = respond(frame, on_joint(JointLoad { joint: "B", fx: 10.0 }))
-  expect_near(response.moved("C"), [5.0 * 27.0 / (12.0 * ei), 0.0, 0.0])
-  expect_near(response.held("D"), [-5.0, 3.75, 7.5])
+  expect_near(movement_of(response, "C"), [5.0 * 27.0 / (12.0 * ei), 0.0, 0.0])
+  expect_near(reaction_at(response, "D"), [-5.0, 3.75, 7.5])
 }
 
 test "a soft part is solved in full, beside forces whose rounding is larger than its own" {
@@ -271,14 +227,14 @@ test "a soft part is solved in full, beside forces whose rounding is larger than
 
   // Nothing loads BC, so it follows B as one body.
   response = respond(frame, settling("B", :y, 0.01))
-  [x, y, turn] = response.moved("B") else panic("B turns")
-  expect_near(response.moved("C"), [x - 4.6 * turn, y + 1.9 * turn, turn])
+  [x, y, turn] = movement_of(response, "B") else panic("B turns")
+  expect_near(movement_of(response, "C"), [x - 4.6 * turn, y + 1.9 * turn, turn])
 }
 
 test "a cantilever in thousands of pieces bends as one piece does" {
   frame = divided_beam(4.0, 3000, [fixed("0")])
   response = respond(frame, on_joint(JointLoad { joint: "3000", fy: -3.0 }))
-  expect_near(response.moved("3000"), [0.0, -64.0 / ei, -24.0 / ei])
+  expect_near(movement_of(response, "3000"), [0.0, -64.0 / ei, -24.0 / ei])
 }
 
 test "numbers that floats can't handle are refused, and not answered wrongly" {
@@ -312,13 +268,13 @@ test "huge reactions to a settlement don't excuse movements that haven't converg
   case = LoadCase { ..settling("B", :y, 0.01), joint_loads: [load] }
   response = respond(frame, case) catch Inaccurate(_) { return }
   give = 6.9.hypot(12.1).powi(3) / (3.0 * ei)
-  expect_near(response.moved("C")[..2], [6.9 * give, 12.1 * give])
+  expect_near(movement_of(response, "C")[..2], [6.9 * give, 12.1 * give])
 }
 
 test "a strut that's nearly rigid along its length isn't bent by the rounding of its load" {
   var frame = Model { ..beam(1.0, [fixed("A")]), joints: joints_at([(0.0, 0.0), (3.0, 7.0)]) }
   frame.members[0].ea = each(1e14, 1e17, 1e20)
-  moved = respond(frame, on_joint(JointLoad { joint: "B", fx: 3.0, fy: 7.0 })).moved("B")
+  moved = movement_of(respond(frame, on_joint(JointLoad { joint: "B", fx: 3.0, fy: 7.0 })), "B")
   give = 3.0.hypot(7.0) / frame.members[0].ea
   expect_near([moved[0] / give, moved[1] / give], [3.0, 7.0])
 }
@@ -338,9 +294,9 @@ test "a soft part with no load of its own is never put in the wrong place" {
   // Nothing loads BC, so it follows B as one body. If floats can't find that, they have to say so.
   load = on_joint(JointLoad { joint: "B", fx: -2.0 })
   response = respond(frame, load) catch Inaccurate(_) { return }
-  [x, y, turn] = response.moved("B") else panic("B turns")
+  [x, y, turn] = movement_of(response, "B") else panic("B turns")
   for i, wanted in [x - turn, y + 3.0 * turn, turn] {
-    expect (response.moved("C")[i] - wanted).abs() <= 1e-6 * x.abs()
+    expect (movement_of(response, "C")[i] - wanted).abs() <= 1e-6 * x.abs()
   }
 }
 
@@ -353,84 +309,15 @@ test "a frame whose joints don't move isn't refused, though its movements are al
 
   distributed_loads = frame.members.map(span => DistributedLoad { member: span.name, wy: -1.7 })
   response = respond(frame, LoadCase { name: "load", distributed_loads })
-  expect_near(response.moved("B"), [0.0, 0.0, 0.0])
-  expect_near(response.held("B"), [0.0, 1.7 * 3.7, 0.0])
+  expect_near(movement_of(response, "B"), [0.0, 0.0, 0.0])
+  expect_near(reaction_at(response, "B"), [0.0, 1.7 * 3.7, 0.0])
 }
 
 test "a sloping arch that's only just sound is solved, with its huge movements" {
   rise = each(3e-9, 5e-9, 1e-8, 1e-7)
   frame = two_bars((0.0, 0.0), (0.8 - 0.6 * rise, 0.6 + 0.8 * rise), (1.6, 1.2))
-  moved = respond(frame, on_joint(JointLoad { joint: "B", fx: 0.6, fy: -0.8 })).moved("B")
+  moved = movement_of(respond(frame, on_joint(JointLoad { joint: "B", fx: 0.6, fy: -0.8 })), "B")
   expect (moved[0].hypot(moved[1]) * 2.0 * ea * rise * rise - 1.0).abs() < 1e-6
-}
-
-// A mast that's 100 high in 100 members, with one more of this length down to its fixed foot.
-fn mast(foot: F64) -> Model {
-  joints = [Joint { name: "F", x: 0.0, y: -foot }]
-    + List.filled_by(101, i => Joint { name: "N{i}", x: 0.0, y: F64(i) })
-  members = List.filled_by(101, i => {
-    (start, end) = (joints[i].name, joints[i + 1].name)
-    Member { name: start + end, start, end, ea: 1e6, ei: 1e4 }
-  })
-
-  Model { joints, members, supports: [fixed("F")] }
-}
-
-// A portal that's 6 wide, whose beam has a joint E at this distance from its corner B.
-fn split_portal(distance: F64) -> Model {
-  points = [(0.0, 0.0), (0.0, 4.0), (6.0, 4.0), (6.0, 0.0), (distance, 4.0)]
-  steel_frame(points, ["AB", "BE", "EC", "DC"], [pin("A"), pin("D")])
-}
-
-test "a sliver at the foot of a mast is named, and isn't taken for a hinge" {
-  push = on_joint(JointLoad { joint: "N100", fx: 1.0 })
-  expect analyze(Model { ..mast(1e-7), cases: [push] }) fails InvalidModel {
-    place: `member "FN0"`,
-    ..,
-  }
-
-  expect respond(mast(2e-4), push).moved("N100")[0].round_to(4) == 33.3335
-}
-
-test "a sliver in a portal is named, whether it's inaccurate, solvable or unstable" {
-  var model = split_portal(each(1e-9, 1e-6))
-  model.cases = [on_joint(JointLoad { joint: "B", fx: 10.0 })]
-  if each(false, true) { model.supports = [] }
-  expect analyze(model) fails InvalidModel { place: `member "BE"`, .. }
-}
-
-test "a short member that's no sliver is solved, however far off a joint with no member is" {
-  var frame = split_portal(1e-5)
-  if each(false, true) {
-    frame.joints.push(Joint { name: "far", x: 1000.0, y: 0.0 })
-    frame.supports.push(pin("far"))
-  }
-
-  response = respond(frame, on_joint(JointLoad { joint: "B", fx: 10.0 }))
-  expect response.moved("B")[0].round_to(7) == 0.0187172
-}
-
-test "a beam in 30 pieces follows a settlement, far from a pinned datum" {
-  var frame = divided_beam(6.0, 30, [pin("0"), roller("30"), pin("O")])
-  for edit joint in frame.joints { joint.x += 5412345.0 }
-  for edit piece in frame.members { (piece.ea, piece.ei) = (1e6, 1e4) }
-  frame.joints.insert(each(31, 0), Joint { name: "O", x: 0.0, y: 0.0 })
-  response = respond(frame, settling("30", :y, -0.01))
-  for i in 0..=30 { expect_near(response.moved("{i}")[2..], [-0.01 / 6.0]) }
-}
-
-test "a prop takes nothing if it's clear of the beam, and its share once it's joined" {
-  (prop, members, shares): ((F64, F64), List<Str>, List<F64>) = each(
-    ((6.0, 0.02), ["AC"], [24.0, 0.0, 24.0]),
-    ((13.0, 0.0), ["AC"], [24.0, 0.0, 24.0]),
-    ((6.0, 0.0), ["AB", "BC"], [9.0, 30.0, 9.0]),
-  )
-
-  frame = steel_frame([(0.0, 0.0), prop, (12.0, 0.0)], members, [pin("A"), pin("B"), roller("C")])
-  distributed_loads = members.map(name => DistributedLoad { member: name, wy: -4.0 })
-  response = respond(frame, LoadCase { name: "load", distributed_loads })
-  expect_near(response.reactions.map(reaction => reaction.fy), shares)
-  if response.member("AB") is some(bay) { expect_near([bay.end.moment], [-18.0]) }
 }
 
 // Returns what's wrong with these loads, on a simply supported beam that's 4 long.

@@ -1,13 +1,24 @@
-// Adds a pinned joint that touches nothing to a random frame.
+// Frames with a datum, which is a pinned joint that touches nothing.
 import random { Rng }
 import ./analysis { Results, analyze }
 import ./drawn { draw_frame, draw_sound_model, draw_span }
 import ./model { Joint, JointLoad, Model }
 import ./response { Reaction }
-import ./samples { pin }
-import ./solving { solve }
+import ./samples { divided_beam, pin, roller, settling }
+import ./solving { expect_near, movement_of, respond, solve }
 
-// It may be anywhere in the list, and anything from just outside the frame to 1e300 away.
+test "a beam in 30 pieces follows a settlement, far from a pinned datum" {
+  var frame = divided_beam(6.0, 30, [pin("0"), roller("30"), pin("O")])
+  for edit joint in frame.joints { joint.x += 5412345.0 }
+  for edit piece in frame.members { (piece.ea, piece.ei) = (1e6, 1e4) }
+  frame.joints.insert(each(31, 0), Joint { name: "O", x: 0.0, y: 0.0 })
+  response = respond(frame, settling("30", :y, -0.01))
+  for i in 0..=30 {
+    expect_near(movement_of(response, "{i}")[2..], [-0.01 / 6.0])
+  }
+}
+
+// The datum may be anywhere in the list, and anything from just outside the frame to 1e300 away.
 fn with_datum(take model: Model, edit rng: Rng) -> Model {
   (distance, angle) = (10.0.pow(300.0.pow(rng.float())), 7.0 * rng.float())
   datum = Joint { name: "O", x: distance * angle.cos(), y: distance * angle.sin() }

@@ -1,13 +1,43 @@
-// Brackets that are written in whole millimeters, far from the origin, against the same ones on it.
+// Loads on brackets whose coordinates are rounded, as they are far from the origin.
 import random { Rng }
 import ./analysis { analyze }
 import ./mistakes { InvalidModel }
 import ./model { DistributedLoad, LoadCase, Model, PointLoad }
 import ./response { Response }
-import ./samples { fixed, steel_frame }
-import ./solving { respond }
+import ./samples { along, at_point, beam, fixed, joints_at, steel_frame }
+import ./solving { expect_near, reaction_at, respond }
 
-// `length` is as it's written, and `farthest` is about the size of the far one's coordinates.
+test "a load at the tip is accepted, though rounding has shortened the member" {
+  frame = Model { ..beam(1.0, [fixed("A")]), joints: joints_at([(0.1, 0.0), (0.3, 0.0)]) }
+  load = at_point(PointLoad { member: "AB", at: 0.2, fy: -5.0 })
+  expect_near(reaction_at(respond(frame, load), "A"), [0.0, 5.0, 1.0])
+}
+
+fn bracket(from: F64, to: F64) -> Model {
+  steel_frame([(from, 0.0), (to, 0.0)], ["AB"], [fixed("A")])
+}
+
+test "at a map's coordinates, a load on a bracket's tip is accepted, and one beyond it isn't" {
+  frame = bracket(5412345.2, 5412345.6)
+  point = PointLoad { member: "AB", at: 0.4, fy: -1.0 }
+  (case, wanted): (LoadCase, List<F64>) = each(
+    (at_point(point), [0.0, 1.0, 0.4]),
+    (along(DistributedLoad { member: "AB", wy: -10.0, to: 0.4 }), [0.0, 4.0, 0.8]),
+  )
+
+  expect reaction_at(respond(frame, case), "A").map(value => value.round_to(7)) == wanted
+  expect respond(frame, at_point(PointLoad { ..point, at: 0.400001 })) fails InvalidModel { .. }
+}
+
+test "at a map's coordinates, a load on a bracket's tip gives it no third row" {
+  load = at_point(PointLoad { member: "AB", at: 0.3, fy: -1.0 })
+  sections = respond(bracket(5412345.1, 5412345.4), load).members[0].sections()
+  expect sections.map(it => (it.at.round_to(7), it.shear.round_to(7)))
+    == [(0.0, 1.0), (0.3, 1.0), (0.3, 0.0)]
+}
+
+// One bracket on the origin and far from it, written in whole millimeters. `length` is as it's
+// written, and `farthest` is about the size of the far one's coordinates.
 data Brackets { near: Model, far: Model, length: F64, farthest: F64 }
 
 fn meters(millimeters: F64) -> F64 { millimeters / 1000.0 }

@@ -1,5 +1,8 @@
 // Short ways to write the models that the tests use.
-import ./model { Hinges, Joint, Member, Model, Span, Support }
+import ./model {
+  Direction, DistributedLoad, Hinges, Joint, JointLoad, LoadCase, Member, Model, PointLoad,
+  Settlement, Span, Support,
+}
 
 pub const ea = 2000.0
 pub const ei = 500.0
@@ -78,4 +81,16 @@ pub fn divided_beam(length: F64, pieces: Size, supports: [Support]) -> Model {
     }),
     supports,
   }
+}
+
+// Each of these is the case "load".
+pub fn on_joint(load: JointLoad) -> LoadCase { LoadCase { name: "load", joint_loads: [load] } }
+pub fn at_point(load: PointLoad) -> LoadCase { LoadCase { name: "load", point_loads: [load] } }
+
+pub fn along(load: DistributedLoad) -> LoadCase {
+  LoadCase { name: "load", distributed_loads: [load] }
+}
+
+pub fn settling(joint: Str, direction: Direction, amount: F64) -> LoadCase {
+  LoadCase { name: "load", settlements: [Settlement { joint, direction, amount }] }
 }

@@ -4,15 +4,11 @@ import ./model {
   Combination, DistributedLoad, Hinges, Joint, JointLoad, LoadCase, Member, Model, PointLoad,
 }
 import ./response { Inaccurate, Response }
-import ./samples { beam, ea, ei, fixed, pin, roller, two_bars }
+import ./samples { along, beam, ea, ei, fixed, pin, roller, two_bars }
 import ./solving { respond, response_to }
 
 fn shape_under(frame: Model, case: LoadCase) -> Shape {
   respond(frame, case).shape("AB") else panic("AB is missing")
-}
-
-fn along(loads: [DistributedLoad]) -> LoadCase {
-  LoadCase { name: "load", distributed_loads: loads }
 }
 
 const snow = DistributedLoad { member: "AB", wy: -2.0 }
@@ -23,18 +19,18 @@ fn Shape.expect_at(self, at: F64, x: F64, y: F64) {
 }
 
 test "a simple beam sags by the handbook's amount, with or without hinges" {
-  shape = shape_under(beam(6.0, [pin("A"), roller("B")], each(Hinges.all)), along([snow]))
+  shape = shape_under(beam(6.0, [pin("A"), roller("B")], each(Hinges.all)), along(snow))
   shape.expect_at(3.0, 0.0, -5.0 * 2.0 * 1296.0 / (384.0 * ei))
 }
 
 test "a load along a member stretches it between ends that can't move" {
   pull = DistributedLoad { member: "AB", wx: 3.0 }
-  shape = shape_under(beam(4.0, [fixed("A"), fixed("B")]), along([pull]))
+  shape = shape_under(beam(4.0, [fixed("A"), fixed("B")]), along(pull))
   shape.expect_at(2.0, 3.0 * 16.0 / (8.0 * ea), 0.0)
 }
 
 test "there's no movement off the member, and no shape for an unknown one" {
-  response = respond(beam(4.0, [fixed("A")]), along([snow]))
+  response = respond(beam(4.0, [fixed("A")]), along(snow))
   expect response.shape("AB")?.movement(each(-0.1, 4.1, F64.nan())) is none
   expect response.shape("AB")?.movement(4.0 + 1e-12)?.y == response.displacements[1].y
   expect response.shape("BA") is none
@@ -45,7 +41,7 @@ test "a member with no ei stays straight, until any load leaves only its ends kn
   model.members[0].ei = 0.0
   model.cases = [
     LoadCase { name: "hang", joint_loads: [JointLoad { joint: "B", fy: -10.0 }] },
-    each(along([snow]), LoadCase {
+    each(along(snow), LoadCase {
       name: "load",
       point_loads: [PointLoad { member: "AB", at: 0.0 }],
     }),
@@ -66,7 +62,7 @@ test "a member with no ei stays straight, until any load leaves only its ends kn
 }
 
 test "a sag that overflows is refused, but only when it's asked for" {
-  var model = Model { ..beam(600.0, [pin("A"), roller("B")], :both), cases: [along([snow])] }
+  var model = Model { ..beam(600.0, [pin("A"), roller("B")], :both), cases: [along(snow)] }
   model.members[0].ei = 1e-305
   response = response_to("load", model)
   expect response.shape("AB") fails Inaccurate { name: "load" }
@@ -135,7 +131,7 @@ test "the ends, the divisions and the largest deflection are listed in order, wi
   expect places(off_center, 3) == ["0", "2", "2.58435", "4", "6"]
   central = simple_beam_under([PointLoad { member: "AB", at: 3.0, fy: -20.0 }])
   expect places(central, each(1, 2)) == ["0", "3", "6"]
-  uniform = shape_under(beam(0.7, [pin("A"), roller("B")]), along([snow]))
+  uniform = shape_under(beam(0.7, [pin("A"), roller("B")]), along(snow))
   expect uniform.movements(2).map(moved => moved.at) == [0.0, 0.35, 0.7]
 }
 

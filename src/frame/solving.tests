@@ -1,4 +1,4 @@
-// Short ways for a test to analyze a model.
+// Short ways for a test to analyze a model, and to read the answer.
 import ./analysis { Results, analyze }
 import ./model { LoadCase, Model }
 import ./response { Response }
@@ -24,4 +24,23 @@ pub fn respond(frame: Model, case: LoadCase) -> Response {
 pub fn complaint(model: Model) -> Text {
   _ = analyze(model) catch e { return "{e}" }
   "nothing"
+}
+
+// A joint's x and y, and its rotation if it has one.
+pub fn movement_of(response: Response, joint: Str) -> List<F64> {
+  found = response.displacement(joint) else panic("no such joint")
+  if found.rotation is some(rotation) { [found.x, found.y, rotation] } else { [found.x, found.y] }
+}
+
+// A support's fx, fy and moment.
+pub fn reaction_at(response: Response, joint: Str) -> List<F64> {
+  found = response.reaction(joint) else panic("no such support")
+  [found.fx, found.fy, found.moment]
+}
+
+pub fn expect_near(found: [F64], wanted: [F64]) {
+  expect found.size == wanted.size
+  for i, value in wanted {
+    expect (found[i] - value).abs() <= 1e-10 * value.abs() + 1e-13
+  }
 }

@@ -40,30 +40,6 @@ test "a mistake in a member is named" {
     == `member "AB": its length must be a finite number`
 }
 
-// Returns what's wrong with a frame that has these joints and members.
-fn complaint_about(points: [(F64, F64)], members: [Str]) -> Text {
-  complaint(steel_frame(points, members, []))
-}
-
-test "a member may be a millionth of the frame's width or height, and no shorter" {
-  corner = each((100.0, 70.0), (70.0, 100.0), (70.0, -100.0))
-  expect complaint_about([(0.0, 0.0), corner, (1e-4, 0.0)], ["AB", "AC"]) == "nothing"
-  expect complaint_about([(0.0, 0.0), corner, (9.9e-5, 0.0)], ["AB", "AC"])
-    == `member "AC": it's only 0.000099 long, `
-      + "and the shortest that's allowed in this frame is 0.0001"
-}
-
-test "the first sliver is named, unless any member has no length at all" {
-  points = [(0.0, 0.0), (1e-7, 0.0), (0.0, 1e-9), (4.0, 0.0), (4.0, 0.0)]
-  expect complaint_about(points, ["AB", "AC", "AD"]).starts_with(`member "AB": it's only `)
-  expect complaint_about(points, ["AB", "AD", "DE"])
-    == `member "DE": its two ends are at the same point`
-}
-
-test "a frame that's wider than the largest float has no slivers for that" {
-  expect complaint_about([(-1e308, 0.0), (0.0, 0.0), (1e308, 0.0)], ["AB", "BC"]) == "nothing"
-}
-
 test "only a member with two hinges can do without a bending stiffness" {
   hinges = each(Hinges.all)
   found = mistake_after(m => m.members[0] = Member { ..m.members[0], ei: 0.0, hinges })

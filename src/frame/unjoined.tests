@@ -1,8 +1,8 @@
 import random
 import ./drawn { draw_frame, forgotten_support, position }
-import ./model { Direction, Joint, Model, Support }
-import ./samples { pin, steel_frame }
-import ./solving { complaint }
+import ./model { Direction, DistributedLoad, Joint, LoadCase, Model, Support }
+import ./samples { pin, roller, steel_frame }
+import ./solving { complaint, expect_near, respond }
 
 fn refusal(joint: Str, member: Str) -> Text {
   "the support at \"{joint}\": it's on \"{member}\", but no member is joined to it"
@@ -43,4 +43,18 @@ test "a support at just a thousandth of the length is on the member, whatever ro
   far = each(0.0, 0.7, 5412345.1)
   points = [(far, far), (far + x, far + y), (far + 12.0, far)]
   expect complaint(steel_frame(points, ["AC"], [pin("B")])) == refusal("B", "AC")
+}
+
+test "a prop takes nothing if it's clear of the beam, and its share once it's joined" {
+  (prop, members, shares): ((F64, F64), List<Str>, List<F64>) = each(
+    ((6.0, 0.02), ["AC"], [24.0, 0.0, 24.0]),
+    ((13.0, 0.0), ["AC"], [24.0, 0.0, 24.0]),
+    ((6.0, 0.0), ["AB", "BC"], [9.0, 30.0, 9.0]),
+  )
+
+  frame = steel_frame([(0.0, 0.0), prop, (12.0, 0.0)], members, [pin("A"), pin("B"), roller("C")])
+  distributed_loads = members.map(name => DistributedLoad { member: name, wy: -4.0 })
+  response = respond(frame, LoadCase { name: "load", distributed_loads })
+  expect_near(response.reactions.map(reaction => reaction.fy), shares)
+  if response.member("AB") is some(bay) { expect_near([bay.end.moment], [-18.0]) }
 }
