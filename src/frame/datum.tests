@@ -1,6 +1,6 @@
 // Frames with a datum, which is a pinned joint that touches nothing.
 import random { Rng }
-import ./analysis { Results, analyze }
+import ./analysis { analyze }
 import ./drawn { draw_frame, draw_sound_model, draw_span }
 import ./model { Joint, JointLoad, Model }
 import ./response { Reaction }

@@ -1,9 +1,7 @@
 // Loads on brackets whose coordinates are rounded, as they are far from the origin.
 import random { Rng }
-import ./analysis { analyze }
 import ./mistakes { InvalidModel }
 import ./model { DistributedLoad, LoadCase, Model, PointLoad }
-import ./response { Response }
 import ./samples { along, at_point, beam, fixed, joints_at, steel_frame }
 import ./solving { expect_near, reaction_at, respond }
 

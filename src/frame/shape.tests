@@ -3,7 +3,7 @@ import ./drawn { draw_sound_model, position }
 import ./model {
   Combination, DistributedLoad, Hinges, Joint, JointLoad, LoadCase, Member, Model, PointLoad,
 }
-import ./response { Inaccurate, Response }
+import ./response { Inaccurate }
 import ./samples { along, beam, ea, ei, fixed, pin, roller, two_bars }
 import ./solving { respond, response_to }
 

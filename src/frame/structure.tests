@@ -1,4 +1,4 @@
-import ./samples { beam, fixed, joints_at, pin, roller, steel_frame }
+import ./samples { beam, fixed, joints_at, pin, roller }
 import ./solving { complaint }
 
 // Returns what's wrong with a cantilever after a change.

@@ -1,9 +1,8 @@
 // Checks the results for random frames against the stiffness method as textbooks give it: a dense
 // matrix, and a rotation of its own for each hinged end. None of this calls the library's code.
 import random
-import ./analysis { analyze }
 import ./drawn { draw_case, draw_sound_frame, position }
-import ./model { Axes, Combination, Direction, LoadCase, Member, Model }
+import ./model { Axes, Combination, LoadCase, Member, Model }
 import ./response { Response }
 import ./solving { solve }
 

@@ -1,6 +1,6 @@
 import random
 import ./drawn { draw_frame, forgotten_support, position }
-import ./model { Direction, DistributedLoad, Joint, LoadCase, Model, Support }
+import ./model { Direction, DistributedLoad, Joint, LoadCase, Support }
 import ./samples { pin, roller, steel_frame }
 import ./solving { complaint, expect_near, respond }
 
