@@ -1,7 +1,9 @@
 // These tests run the real main on a simulated machine.
 import json
 import server/scenarios { CommandResult, run_command }
+import ./frame/model { DistributedLoad, Joint, JointLoad, LoadCase, Span, Support }
 import ./frame/response { Displacement, Reaction }
+import ./frame/samples { along, on_joint, pin, roller, span_over, steel_frame }
 import ./frame/sections { Section }
 import ./frame/solving { solve }
 import ./tables { all_rows, table_rows }
@@ -14,6 +16,10 @@ const overhang: Str = embed "../examples/overhang.json"
 
 fn with_tool(scene: fn()) {
   scenarios.run(main, autostart: false, files: [("portal", portal), ("sway", sway)], scene)
+}
+
+fn run_on(model: Model, options: Str = "") -> CommandResult {
+  run_command(options, input: json.encode(model))
 }
 
 test "a stable frame's results are tables, without rounding noise" with scenarios {
@@ -66,6 +72,34 @@ test "an unstable frame is explained, and exits with 1" with scenarios {
     """
   with_tool(() => {
     expect run_command("sway") == CommandResult { exit_code: 1, stdout: expected }
+  })
+}
+
+test "mechanisms in separate pieces are in the model's order, and a spin is last" with scenarios {
+  var model = steel_frame([(0.0, 0.0), (6.0, 0.0)], ["AB"], [pin("A"), roller("P")])
+  model.joints.insert(0, Joint { name: "P", x: 20.0, y: 0.0 })
+  model.joints.push(Joint { name: "Q", x: 30.0, y: 0.0 })
+  model.members[0].hinges = :both
+  model.supports.push(Support { joint: "Q", holds: [:x] })
+  model.cases = [on_joint(JointLoad { joint: "A", moment: 1.0 })]
+  expected = """
+    The frame is unstable, so there are no results. It can move freely in 4 independent ways.
+
+    Mechanism 1, which holding P in x would stop:
+      P moves right (x)
+
+    Mechanism 2, which holding B in y would stop:
+      B moves up (y)
+
+    Mechanism 3, which holding Q in y would stop:
+      Q moves up (y)
+
+    Mechanism 4, which holding A in rotation would stop:
+      A turns counterclockwise
+
+    """
+  with_tool(() => {
+    expect run_on(model) == CommandResult { exit_code: 1, stdout: expected }
   })
 }
 
@@ -194,6 +228,46 @@ test "--json gives every check, and exits with 5 if any span fails" with scenari
   })
 }
 
+fn span_rows(tables: Str) -> List<Text> { table_rows(tables, "Span checks") }
+
+test "a span that runs over a support passes where one of its bays fails" with scenarios {
+  points = [(0.0, 0.0), (6.0, 0.0), (12.0, 0.0)]
+  var model = steel_frame(points, ["AB", "BC"], [pin("A"), roller("B"), roller("C")])
+  distributed_loads = ["AB", "BC"].map(member => DistributedLoad { member, wy: -40.0 })
+  model.cases = [LoadCase { name: "load", distributed_loads }]
+  model.spans = [
+    Span { ..span_over("A", ["AB"], 360.0), name: "bay" },
+    Span { ..span_over("A", ["AB", "BC"], 360.0), name: "both" },
+  ]
+
+  with_tool(() => {
+    result = run_on(model)
+    expect result.exit_code == 5
+    expect span_rows(result.stdout) == [
+      "bay load -0.0280772 AB 2.52921 0.0166667 1.68463 FAILS",
+      "both load -0.0280772 AB 2.52921 0.0333333 0.842315 ok",
+    ]
+  })
+}
+
+test "a span's checks keep their order when cases and combinations are mixed" with scenarios {
+  mixed = overhang.replace(`["dead", "live", "service"]`, `["ULS 1", "hoist", "service"]`)
+  with_tool(() => {
+    result = run_command("--json", input: mixed)
+    expect result.exit_code == 5
+    report = json.parse(result.stdout)
+    floor = report.at("spans").item(0)
+    checks = floor.at("checks").items().list()
+    expect checks.map(check => "{check.at("under").text()} {check.at("passes").bool()}")
+      == ["ULS 1 false", "hoist true", "service true"]
+    expect checks.map(check => check.at("deflection").float().round_to(8))
+      == [-0.02176875, 0.00277128, -0.0151875]
+    expect checks.map(check => check.at("at").float().round_to(4)) == [3.0, 3.4641, 3.0]
+    expect checks[0].at("usage").float().round_to(9) == 1.306125
+    expect floor.at("governing").text() == "ULS 1"
+  })
+}
+
 test "an unstable frame gets no checks, though a span's mistake comes first" with scenarios {
   sliding = joist.replace(`["x", "y"]`, `["y"]`)
   with_tool(() => {
@@ -224,6 +298,27 @@ test "bad input exits with 2" with scenarios {
       2,
       "cases[0].distributed_loads[0].wz: line 5: the name at column 69 isn't allowed here",
     )
+  })
+}
+
+test "of several mistakes, each is named once those before it are mended" with scenarios {
+  points = [(0.0, 0.0), (6.0, 0.0), (12.0, 0.0)]
+  var model = steel_frame(points, ["AC"], [pin("A"), roller("C"), roller("B"), pin("Z")])
+  model.cases = [LoadCase { ..along(DistributedLoad { member: "ZZ", wy: -1.0 }), name: "d" }]
+  model.spans = [Span { name: "floor", start: "A", members: ["AC"], limit: 0.0, under: ["d"] }]
+  with_tool(() => {
+    expect run_on(model, "--only snow") == unknown_choice("snow")
+    expect run_on(model) == refusal(2, `the support at "Z": there's no joint named "Z"`)
+    model.supports.truncate(3)
+    expect run_on(model)
+      == refusal(2, `the support at "B": it's on "AC", but no member is joined to it`)
+    model.joints[1].y = 1.0
+    expect run_on(model) == refusal(2, `case "d": there's no member named "ZZ"`)
+    model.cases[0].distributed_loads = []
+    expect run_on(model) == refusal(2, `span "floor": limit must be above zero`)
+    model.spans = []
+    result = run_on(model)
+    expect result.exit_code == 1 and result.stdout.ends_with("stop:\n  B moves right (x)\n")
   })
 }
 
@@ -313,8 +408,6 @@ test "a sag that floats can't hold exits with 3, if it's asked for" with scenari
 fn titles(tables: Str) -> List<Text> {
   tables.lines().filter(line => line.starts_with("==")).map(line => "{line.trim_chars("=").trim()}")
 }
-
-fn span_rows(tables: Str) -> List<Text> { table_rows(tables, "Span checks") }
 
 test "--only prints a combination with all its loads, and without its cases" with scenarios {
   with_tool(() => {

@@ -8,7 +8,7 @@ import ./frame/model {
   Combination, DistributedLoad, Hinges, Joint, JointLoad, LoadCase, Member, Model, PointLoad,
   Settlement, Span, Support,
 }
-import ./frame/samples { along, beam, fixed, pin, roller, span_over, steel_frame }
+import ./frame/samples { along, beam, fixed, on_joint, pin, roller, span_over, steel_frame }
 import ./frame/solving { solve }
 import ./frame/stability { Movement, Restraint }
 import ./tables { all_rows, cells_of, table_rows }
@@ -33,12 +33,50 @@ test "each mechanism is put in words" {
     """
 }
 
+// The model's report, with its member movements.
+fn full_report(model: Model, divisions: Int = 1) -> Text {
+  text_report(analyze(model), divisions, true)
+}
+
 fn printed_rows(model: Model, divisions: Int = 1) -> List<Text> {
   all_rows(text_report(analyze(model), divisions))
 }
 
 fn printed_cells(model: Model, divisions: Int = 1) -> List<List<Text>> {
   printed_rows(model, divisions).map(line => cells_of(line))
+}
+
+test "members that cross aren't joined" {
+  points = [(0.0, 0.0), (6.0, 0.0), (3.0, -3.0), (3.0, 3.0)]
+  var model = steel_frame(points, ["AB", "CD"], [pin("A"), roller("B"), pin("C"), pin("D")])
+  model.cases = [along(DistributedLoad { member: "AB", wy: -4.0 })]
+  report = full_report(model)
+  expect table_rows(report, "Reactions") == ["A 0 12 0", "B 0 12 0", "C 0 0 0", "D 0 0 0"]
+  expect table_rows(report, "Member forces")
+    == ["AB 0 0 12 0", "AB 3 0 0 18", "AB 6 0 -12 0", "CD 0 0 0 0", "CD 6 0 0 0"]
+}
+
+test "two joints in one place aren't joined" {
+  points = [(0.0, 0.0), (4.0, 0.0), (4.0, 0.0), (8.0, 0.0)]
+  var model = steel_frame(points, ["AB", "CD"], [fixed("A"), fixed("D")])
+  model.cases = [on_joint(JointLoad { joint: "B", fy: -3.0 })]
+  report = full_report(model)
+  expect table_rows(report, "Joint movements")
+    == ["A 0 0 0", "B 0 -0.0064 -0.0024", "C 0 0 0", "D 0 0 0"]
+  expect table_rows(report, "Reactions") == ["A 0 3 12", "D 0 0 0"]
+}
+
+test "a three-hinged arch stands, and its crown has no rotation" {
+  var model = steel_frame([(0.0, 0.0), (4.0, 3.0), (8.0, 0.0)], ["AB", "BC"], [pin("A"), pin("C")])
+  model.members[0].hinges = :end
+  model.members[1].hinges = :start
+  distributed_loads = ["AB", "BC"].map(member => DistributedLoad { member, wy: -2.0 })
+  model.cases = [LoadCase { name: "load", distributed_loads }]
+  report = full_report(model)
+  expect table_rows(report, "Reactions") == ["A 6.66667 10 0", "C -6.66667 10 0"]
+  expect table_rows(report, "Joint movements")[1] == "B 0 -6.94444e-05 hinged"
+  expect table_rows(report, "Member forces").filter(line => line.starts_with("AB"))
+    == ["AB 0 -11.3333 4 0", "AB 2.5 -8.33333 0 5", "AB 5 -5.33333 -4 0"]
 }
 
 // The rows for a cantilever whose tip moves by a millionth of a load in x, or of one in y. It's
@@ -379,11 +417,6 @@ test "a name can't send control characters to the terminal" {
   model.spans = [Span { name, start: name, members: [name], limit: 1.0, under: [name] }]
   outcome = each(analyze(model), :unstable([mechanism(name, true)]))
   expect not text_report(outcome, 1, each(false, true)).contains("\u{1b}")
-}
-
-// The model's report, with its member movements.
-fn full_report(model: Model, divisions: Int = 1) -> Text {
-  text_report(analyze(model), divisions, true)
 }
 
 fn movement_rows(frame: Model, case: LoadCase, divisions: Int = 1) -> List<Text> {
