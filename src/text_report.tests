@@ -137,21 +137,21 @@ fn rows_under(
 fn weight(joint: Str) -> JointLoad { JointLoad { joint, fy: -10.0 } }
 fn sinking(joint: Str) -> Settlement { Settlement { joint, direction: :y, amount: -0.01 } }
 
-// Two level spans of 4, of which AB has this stiffness in bending.
-fn two_spans(ei: F64, supports: [Support]) -> Model {
+// Two level bays of 4, of which AB has this stiffness in bending.
+fn two_bays(ei: F64, supports: [Support]) -> Model {
   var frame = steel_frame([(0.0, 0.0), (4.0, 0.0), (8.0, 0.0)], ["AB", "BC"], supports)
   frame.members[0].ei = ei
   frame
 }
 
 test "a cantilever's forces are shown beside a rigid member that settles" {
-  frame = two_spans(each(1e20, 1e60), [fixed("A"), fixed("B")])
+  frame = two_bays(each(1e20, 1e60), [fixed("A"), fixed("B")])
   expect rows_under(frame, [weight("C")], [sinking("A")]).last_items(2)
     == ["BC 0 0 10 -40", "BC 4 0 10 0"]
 }
 
 test "a settlement's ordinary forces are shown beside its huge ones" {
-  frame = two_spans(1e20, [fixed("A"), fixed("B"), fixed("C")])
+  frame = two_bays(1e20, [fixed("A"), fixed("B"), fixed("C")])
   expect rows_under(frame, [], [sinking("B")])[3..] == [
     "A 0 1.875e+17 3.75e+17",
     "B 0 -1.875e+17 3.75e+17",
@@ -174,7 +174,7 @@ test "a column's forces are shown under a sloping rigid beam that settles" {
 }
 
 test "an ordinary movement is shown beside a huge one" {
-  expect rows_under(two_spans(1e-10, [fixed("B")]), [weight("A"), weight("C")])[..3]
+  expect rows_under(two_bays(1e-10, [fixed("B")]), [weight("A"), weight("C")])[..3]
     == ["A 0 -2.13333e+12 8e+11", "B 0 0 0", "C 0 -0.0213333 -0.008"]
 }
 
@@ -195,7 +195,7 @@ test "a truss's idle web has clean zeros, though rounding has bent its rafter" {
 }
 
 test "supports that settle in a line leave clean zeros" {
-  frame = two_spans(1e4, [pin("A"), roller("B"), roller("C")])
+  frame = two_bays(1e4, [pin("A"), roller("B"), roller("C")])
   settlements = [("A", 0.01), ("B", 0.02), ("C", 0.03)].map(((joint, amount)) => {
     Settlement { joint, direction: :y, amount }
   })
@@ -207,7 +207,7 @@ test "loads and settlements that cancel as decimals leave clean zeros" {
   amounts = [0.1, 0.2, -0.3]
   loads = [JointLoad { joint: "C", fx: 1e4 }] + amounts.map(fy => JointLoad { joint: "C", fy })
   settlements = amounts.map(amount => Settlement { joint: "A", direction: :y, amount })
-  expect rows_under(two_spans(1e4, [fixed("A"), fixed("B")]), loads, settlements)[..5]
+  expect rows_under(two_bays(1e4, [fixed("A"), fixed("B")]), loads, settlements)[..5]
     == ["A 0 0 0", "B 0 0 0", "C 0.04 0 0", "A 0 0 0", "B -10000 0 0"]
 }
 
@@ -219,7 +219,7 @@ test "a load along a sloping member leaves clean zeros across it" {
 }
 
 test "a rigid member's real forces are shown when it settles as one body" {
-  frame = two_spans(each(1e20, 1e32), [fixed("A")])
+  frame = two_bays(each(1e20, 1e32), [fixed("A")])
   expect rows_under(frame, [weight("B")], [sinking("A")])[4..6] == ["AB 0 0 10 -40", "AB 4 0 10 0"]
 }
 
@@ -441,14 +441,14 @@ test "an ordinary sag is shown beside a huge movement" {
     joint_loads: [weight("A")],
   }
 
-  rows = movement_rows(two_spans(1e-10, [fixed("B"), fixed("C")]), case)
+  rows = movement_rows(two_bays(1e-10, [fixed("B"), fixed("C")]), case)
   expect rows[0] == "AB 0 0 -2.13333e+12"
   expect rows[3..] == ["BC 0 0 0", "BC 2 0 -0.0008", "BC 4 0 0"]
 }
 
 test "a member that bends hugely still shows its stretch, and its ordinary end" {
   case = LoadCase { name: "load", joint_loads: [JointLoad { joint: "A", fx: -5.0, fy: -10.0 }] }
-  expect movement_rows(two_spans(1e-10, [fixed("C")]), case, 2)[1..4]
+  expect movement_rows(two_bays(1e-10, [fixed("C")]), case, 2)[1..4]
     == ["AB 2 -3e-05 -6.66667e+11", "AB 2.3094 -2.8453e-05 -4.91093e+11", "AB 4 -2e-05 -0.0533333"]
 }
 
@@ -512,7 +512,7 @@ test "a truss's loaded member lists only its ends" {
 test "a span's ordinary check is shown beside a huge movement" {
   var case = along(DistributedLoad { member: "BC", wy: -12.0 })
   case.joint_loads = [weight("A")]
-  expect span_row(two_spans(1e-10, [fixed("B"), fixed("C")]), case, span_over("B", ["BC"], 360.0))
+  expect span_row(two_bays(1e-10, [fixed("B"), fixed("C")]), case, span_over("B", ["BC"], 360.0))
     == "S load -0.0008 BC 2 0.0111111 0.072 ok"
 }
 

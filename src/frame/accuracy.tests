@@ -109,7 +109,7 @@ test "a frame whose joints don't move isn't refused, though its movements are al
     supports: [fixed("A"), roller("B"), fixed("C")],
   }
 
-  distributed_loads = frame.members.map(span => DistributedLoad { member: span.name, wy: -1.7 })
+  distributed_loads = frame.members.map(bay => DistributedLoad { member: bay.name, wy: -1.7 })
   response = respond(frame, LoadCase { name: "load", distributed_loads })
   expect_near(movement_of(response, "B"), [0.0, 0.0, 0.0])
   expect_near(reaction_at(response, "B"), [0.0, 1.7 * 3.7, 0.0])

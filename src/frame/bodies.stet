@@ -2,7 +2,7 @@
 import graph { UnionFind }
 import ./structure { Structure }
 
-// For each member, how far its body reaches from one of its joints. That's at least half of the
+// For each member, how far its body extends from one of its joints. That's at least half of the
 // body's width, and is just the length of a member that's a body by itself.
 internal fn body_sizes(structure: Structure) -> List<F64> {
   bodies = first_members(structure)

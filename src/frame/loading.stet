@@ -1,9 +1,9 @@
 // The loads that act together in one solution, once they have been checked.
 import ./balance { Tally }
 import ./force { Force }
+import ./member_loads { MemberLoads, Point, Spread, place_on }
 import ./mistakes { Mistake, finite }
 import ./model { Axes, Direction, DistributedLoad, JointLoad, LoadCase, PointLoad, Settlement }
-import ./span { Point, SpanLoads, Spread, place_on }
 import ./stated { moment_on, moment_sizes_on, settled }
 import ./structure { Bar, Structure, freedom }
 
@@ -11,7 +11,7 @@ internal type Loading {
   pub readonly name: Text,
   pub readonly on_joints: List<Force>,
   pub readonly load_sizes: List<Force>,  // of the loads on each joint, added without their signs
-  pub readonly on_bars: List<SpanLoads>,
+  pub readonly on_bars: List<MemberLoads>,
   pub readonly settlements: List<F64>,       // of each freedom
   pub readonly settlement_sizes: List<F64>,  // of those, added without their signs
   pub readonly tally: Tally,                 // of every load
@@ -22,7 +22,7 @@ internal fn Loading.new(name: Str, structure: Structure) -> Loading {
     name,
     on_joints: List.filled(structure.joints.size, Force {}),
     load_sizes: List.filled(structure.joints.size, Force {}),
-    on_bars: List.filled(structure.bars.size, SpanLoads {}),
+    on_bars: List.filled(structure.bars.size, MemberLoads {}),
     settlements: List.filled(structure.is_held.size, 0.0),
     settlement_sizes: List.filled(structure.is_held.size, 0.0),
     tally: Tally(structure),

@@ -7,9 +7,9 @@ import random { Rng }
 import ./deformation { elastic_forces, elastic_sizes }
 import ./force { EndForces, Force }
 import ./loading { Loading }
+import ./member_loads { MemberLoads, Point }
 import ./model { Direction }
 import ./solver { Solver, State }
-import ./span { Point, SpanLoads }
 import ./structure { Bar, Structure, freedom }
 import ./wide { Wide }
 
@@ -33,22 +33,27 @@ pub data JointNoise { x: F64, y: F64, rotation: F64 }
 pub data MemberNoise { axial: F64, shear: F64, moment: F64 }
 
 // The estimate can run high where a member is all but rigid. So it's never taken to be more than
-// `doubt` of the frame's total force, or of its largest movement, which is `reach`.
-internal fn Noise.new(rounding: Rounding, structure: Structure, total: F64, reach: F64) -> Noise {
+// `doubt` of the frame's total force, or of its largest movement.
+internal fn Noise.new(
+  errors: ErrorEstimate,
+  structure: Structure,
+  total: F64,
+  largest_movement: F64,
+) -> Noise {
   lever = structure.extent()
-  (most_force, most_distance) = (doubt * total, doubt * reach)
+  (most_force, most_distance) = (doubt * total, doubt * largest_movement)
   var noise = Noise { displacements: [], reactions: [], members: [] }
-  for at, force in rounding.on_joints {
+  for at, force in errors.on_joints {
     noise.displacements.push(JointNoise {
-      x: min(rounding.movements[freedom(at, :x)], most_distance),
-      y: min(rounding.movements[freedom(at, :y)], most_distance),
-      rotation: min(rounding.movements[freedom(at, :rotation)], most_distance / lever),
+      x: min(errors.movements[freedom(at, :x)], most_distance),
+      y: min(errors.movements[freedom(at, :y)], most_distance),
+      rotation: min(errors.movements[freedom(at, :rotation)], most_distance / lever),
     })
 
     if structure.is_supported(at) { noise.reactions.push(at_most(force, most_force, lever)) }
   }
 
-  for force in rounding.in_bars {
+  for force in errors.in_bars {
     Force { fx, fy, moment } = at_most(force, most_force, lever)
     noise.members.push(MemberNoise { axial: fx, shear: fy, moment })
   }
@@ -65,19 +70,19 @@ fn at_most(sizes: Force, most: F64, lever: F64) -> Force {
 }
 
 // The sizes of the errors that rounding may have left in a State.
-internal type Rounding {
+internal type ErrorEstimate {
   movements: List<F64>,      // of each freedom
   on_joints: List<Force>,    // in the sum of the forces on each joint
   in_bars: List<Force>,      // anywhere along each member, in its own axes
   shifts: List<List<Wide>>,  // of each freedom in each trial, with their signs
 }
 
-internal fn Rounding.new(
+internal fn ErrorEstimate.new(
   state: State,
   solver: Solver,
   structure: Structure,
   loading: Loading,
-) -> Rounding {
+) -> ErrorEstimate {
   // Movements have 16 more digits than forces, so their own rounding counts for that much less.
   last_digits = state.movements.map(moved => doubt * F64.epsilon() * moved.high.abs())
 
@@ -105,7 +110,7 @@ internal fn Rounding.new(
     ends[i] += end_sizes(state.end_forces[i], bar) * doubt + elastic_sizes(bar, last_step)
   }
 
-  Rounding {
+  ErrorEstimate {
     movements,
     on_joints: on_joints(ends, structure, loading),
     in_bars: List.filled_by(ends.size, i => along(structure.bars[i], ends[i])),
@@ -115,9 +120,14 @@ internal fn Rounding.new(
 
 // The error in a weighted sum of movements, whose sizes add up to `size`. The disturbances are
 // measured in the same way, so what those movements' errors have in common casts no doubt on it.
-internal fn Rounding.of_measure(self, size: F64, reach: F64, measure: fn([Wide]) -> F64) -> F64 {
+internal fn ErrorEstimate.of_measure(
+  self,
+  size: F64,
+  largest_movement: F64,
+  measure: fn([Wide]) -> F64,
+) -> F64 {
   last_digits = doubt * F64.epsilon() * size
-  min(@shifts.sum(shifts => measure(shifts).abs()) + last_digits, doubt * reach)
+  min(@shifts.sum(shifts => measure(shifts).abs()) + last_digits, doubt * largest_movement)
 }
 
 // How far rounding may have moved a member's middle from the line between its ends, in its own
@@ -130,14 +140,14 @@ internal fn OffsetNoise.weighted(self, along: F64, across: F64) -> F64 {
   @along * along.abs() + @across * across.abs()
 }
 
-// It's never taken to be more than `doubt` of the frame's largest movement, which is `reach`, plus
-// what the doubt in the member's own loads could move it by.
-internal fn Rounding.of_offset(
+// It's never taken to be more than `doubt` of the frame's largest movement, plus what the doubt in
+// the member's own loads could move it by.
+internal fn ErrorEstimate.of_offset(
   self,
   position: Size,
   bar: Bar,
-  loads: SpanLoads,
-  reach: F64,
+  loads: MemberLoads,
+  largest_movement: F64,
 ) -> OffsetNoise {
   var doubtful = Force {}
   for point in loads.as_points(bar.length) {
@@ -148,10 +158,11 @@ internal fn Rounding.of_offset(
   }
 
   (error, most) = (largest_offset(@in_bars[position], bar), largest_offset(doubtful, bar))
+  most_distance = doubt * largest_movement
   OffsetNoise {
     // Without loads it stretches evenly, whatever its force.
-    along: if loads.is_empty() { 0.0 } else { min(error.along, doubt * reach + most.along) },
-    across: min(error.across, doubt * reach + most.across),
+    along: if loads.is_empty() { 0.0 } else { min(error.along, most_distance + most.along) },
+    across: min(error.across, most_distance + most.across),
   }
 }
 
@@ -231,7 +242,7 @@ fn end_sizes(forces: EndForces, bar: Bar) -> EndForces {
 }
 
 // The fixed-end forces of a member's loads, added so that none cancel.
-fn locked_sizes(loads: SpanLoads, bar: Bar) -> EndForces {
+fn locked_sizes(loads: MemberLoads, bar: Bar) -> EndForces {
   var sizes = EndForces {}
   for point in loads.as_points(bar.length) {
     // On a slope, turning a load into the member's axes has mixed the rounding of its two parts.

@@ -3,7 +3,7 @@ import ./balance { Tally, tolerance }
 import ./force { Force }
 import ./loading { Loading }
 import ./model { Direction }
-import ./noise { Noise, Rounding }
+import ./noise { ErrorEstimate, Noise }
 import ./peaks { Deflection }
 import ./sections { MemberForces }
 import ./shape { PointMovement, Shape }
@@ -25,8 +25,8 @@ pub type Response {
   // What's needed to work out the movements between joints.
   bars: Frozen<List<Bar>>,
   movements: List<Wide>,  // of each freedom
-  rounding: Rounding,
-  reach: F64,  // the largest movement
+  errors: ErrorEstimate,
+  largest_movement: F64,
 }
 
 // A joint has no rotation if every member there is hinged and no support holds it.
@@ -84,7 +84,7 @@ pub fn Response.shapes(self) -> List<Shape> { List.filled_by(@bars.size, i => @s
 
 internal fn Response.shape_of(self, position: Size) -> Shape {
   (bar, forces) = (@bars[position], @members[position])
-  noise = @rounding.of_offset(position, bar, forces.loads, @reach)
+  noise = @errors.of_offset(position, bar, forces.loads, @largest_movement)
   shape = Shape(bar, forces, @tip(bar.start, 0.0), @tip(bar.end, bar.length), noise)
   if not shape.is_finite() { fail Inaccurate { name: @name } }
   shape
@@ -99,7 +99,8 @@ fn Response.tip(self, joint: Size, at: F64) -> PointMovement {
 // Applies a measure, which is a weighted sum of these joints' movements in x and y.
 internal fn Response.measured(self, joints: [Size], measure: fn([Wide]) -> F64) -> Deflection {
   size = joints.sum(at => @displacements[at].x.abs() + @displacements[at].y.abs())
-  Deflection { value: measure(@movements), noise: @rounding.of_measure(size, @reach, measure) }
+  noise = @errors.of_measure(size, @largest_movement, measure)
+  Deflection { value: measure(@movements), noise }
 }
 
 // This is the only way to make a Response, so none can skip the check.
@@ -137,16 +138,16 @@ internal fn Response.new(
   // Beside the forces in a stiff part, the check above would pass a soft part that's nowhere near
   // its place. So the solver's estimate of that distance is checked too.
   displacements = displacements_in(state, structure)
-  reach = largest_movement(displacements, tally.lever)
-  has_converged = reach.is_finite() and state.drift <= most_drift * reach
+  largest = largest_movement(displacements, tally.lever)
+  has_converged = largest.is_finite() and state.drift <= most_drift * largest
   if not has_converged { fail Inaccurate { name: loading.name } }
 
   members = List.filled_by(structure.bars.size, i => {
     MemberForces(structure.bars[i], state.end_forces[i], loading.on_bars[i])
   })
 
-  rounding = Rounding(state, solver, structure, loading)
-  noise = Noise(rounding, structure, tally.size(), reach)
+  errors = ErrorEstimate(state, solver, structure, loading)
+  noise = Noise(errors, structure, tally.size(), largest)
   Response {
     name: loading.name,
     displacements,
@@ -155,19 +156,19 @@ internal fn Response.new(
     noise,
     bars: solver.bars,
     movements: state.movements,
-    rounding,
-    reach,
+    errors,
+    largest_movement: largest,
   }
 }
 
 // A rotation counts for as far as it swings the end of the lever.
 fn largest_movement(displacements: [Displacement], lever: F64) -> F64 {
-  var reach = 0.0
+  var largest = 0.0
   for moved in displacements {
-    reach = max(reach, moved.x.abs() + moved.y.abs() + (moved.rotation else 0.0).abs() * lever)
+    largest = max(largest, moved.x.abs() + moved.y.abs() + (moved.rotation else 0.0).abs() * lever)
   }
 
-  reach
+  largest
 }
 
 fn with_reactions(take tally: Tally, reactions: [Reaction], structure: Structure) -> Tally {

@@ -1,8 +1,8 @@
 // The forces within a member, at any point along it.
 import ./force { EndForces, Force }
+import ./member_loads { MemberLoads, place_on }
 import ./model { Hinges }
 import ./polynomial { Polynomial }
-import ./span { SpanLoads, place_on }
 import ./structure { Bar }
 
 // The forces where a member is cut, `at` from its start. Seen with the start on the left, tension
@@ -17,14 +17,14 @@ pub type MemberForces {
   pub readonly hinges: Hinges,
   pub readonly start: Section,  // at the joint, and so outside any load that's on the member's tip
   pub readonly end: Section,
-  internal readonly loads: SpanLoads,
+  internal readonly loads: MemberLoads,
   rounding: F64,  // of its length
 }
   // A hinge never carries a bending moment.
   claim not @hinges.at_start or @start.moment == 0.0
   claim not @hinges.at_end or @end.moment == 0.0
 
-internal fn MemberForces.new(bar: Bar, ends: EndForces, take loads: SpanLoads) -> MemberForces {
+internal fn MemberForces.new(bar: Bar, ends: EndForces, take loads: MemberLoads) -> MemberForces {
   claim result.hinges == bar.hinges
 
   // Subtracting from zero, unlike negating, never gives a -0.

@@ -2,11 +2,11 @@
 //
 // A point moves with the line between the member's ends, plus an offset that comes from the forces
 // within the member. The two are kept apart, so that a huge movement can't swamp an ordinary sag.
+import ./member_loads { MemberLoads, place_on }
 import ./noise { OffsetNoise }
 import ./peaks { Deflection, Peak, first_largest }
 import ./polynomial { Polynomial }
 import ./sections { MemberForces, apart }
-import ./span { SpanLoads, place_on }
 import ./structure { Bar }
 
 // The movement, in the frame's axes, of the point that's `at` from a member's start. A part that's
@@ -25,7 +25,9 @@ pub type Shape {
 data Piece { from: F64, to: F64, along: Polynomial, across: Polynomial }
 
 // Without a bending stiffness, there's no telling how far a load bends a member.
-internal fn has_known_shape(bar: Bar, loads: SpanLoads) -> Bool { bar.ei > 0.0 or loads.is_empty() }
+internal fn has_known_shape(bar: Bar, loads: MemberLoads) -> Bool {
+  bar.ei > 0.0 or loads.is_empty()
+}
 
 internal fn Shape.new(
   take bar: Bar,

@@ -14,7 +14,7 @@ internal type Solver {
   pub readonly unknowns: Unknowns,
   pub readonly bars: Frozen<List<Bar>>,  // one copy, which every response shares
   factor: Factor,
-  spread: F64,  // the greatest stiffness of any member over the least
+  stiffness_ratio: F64,  // the greatest stiffness of any member over the least
 }
 
 // The frame in one position.
@@ -45,7 +45,7 @@ internal fn Solver.new(structure: Structure, take unknowns: Unknowns) -> Solver 
     factor: Factor(unknowns.freedoms.size, rows),
     unknowns,
     bars: Frozen.of(structure.bars),
-    spread: stiffest / softest,
+    stiffness_ratio: stiffest / softest,
   }
 }
 
@@ -130,7 +130,7 @@ fn Solver.drift_after(self, step: Step, loading: Loading) -> F64 {
 
   // The factor's rounding can make a soft part seem as stiff as the stiffest one's 32nd digit, and
   // then a step takes it only that share of the way.
-  (step.shift + stray) * max(1.0, @spread * F64.epsilon().powi(2))
+  (step.shift + stray) * max(1.0, @stiffness_ratio * F64.epsilon().powi(2))
 }
 
 // Turns a rotation into a distance, and a moment into a force, so that they can be compared.

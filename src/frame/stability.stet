@@ -86,20 +86,20 @@ fn Part.prop_up(edit self, tries: Int, edit rng: Rng) -> Bool {
   false
 }
 
-// Cuts the columns wherever no row reaches across. Joints that are connected have their columns
+// Cuts the columns wherever no row runs across. Joints that are connected have their columns
 // together, so this separates all that aren't.
 fn Part.split(self) -> List<Part> {
-  var reaches = List.filled_by(@freedoms.size, column => column)
+  var last_columns = List.filled_by(@freedoms.size, column => column)
   for row in @rows {
     first = row.first_column() else continue
-    for entry in row.entries { reaches[first] = max(reaches[first], entry.column) }
+    for entry in row.entries { last_columns[first] = max(last_columns[first], entry.column) }
   }
 
   // `places` has each column's part, and its column there.
   var parts = List<Part>(), places = List<(Size, Size)>(), from = 0, to = 0
-  for column, reach in reaches {
+  for column, last in last_columns {
     places.push((parts.size, column - from))
-    to = max(to, reach + 1)
+    to = max(to, last + 1)
     if to == column + 1 {
       parts.push(Part { freedoms: @freedoms[from..to], rows: [], factor: @factor.block(from, to) })
       from = to
@@ -160,7 +160,7 @@ internal spec fn Mechanism.is_spin_of(self, joint: Str) -> Bool {
 // A row for each deformation of each member. A rotation is measured by how far it swings its
 // joint's longest member, so that the entries are near 1 in any units.
 fn geometry_rows(structure: Structure, unknowns: Unknowns) -> List<Row> {
-  reaches = structure.rigid_reaches()
+  levers = structure.longest_turning_members()
   sizes = body_sizes(structure)
   var rows = List<Row>()
   for i, bar in structure.bars {
@@ -171,7 +171,7 @@ fn geometry_rows(structure: Structure, unknowns: Unknowns) -> List<Row> {
         entry.value *= weight
         at = unknowns.freedoms[entry.column]
         if direction_of(at) is :rotation {
-          entry.value /= reaches[joint_of(at)] else panic("an unknown rotation turns a member")
+          entry.value /= levers[joint_of(at)] else panic("an unknown rotation turns a member")
         }
       }
 

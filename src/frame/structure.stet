@@ -117,7 +117,7 @@ internal fn Structure.is_supported(self, joint: Size) -> Bool {
 // force. Any length will do if there are none.
 internal fn Structure.extent(self) -> F64 {
   ends = @reached_joints()
-  diagonal = spread(ends.map(at => @joints[at].x)).hypot(spread(ends.map(at => @joints[at].y)))
+  diagonal = range_of(ends.map(at => @joints[at].x)).hypot(range_of(ends.map(at => @joints[at].y)))
   if diagonal > 0.0 { diagonal } else { 1.0 }
 }
 
@@ -125,7 +125,7 @@ fn Structure.reached_joints(self) -> List<Int> {
   List.filled_by(@joints.size, at => at).filter(at => @is_reached[at])
 }
 
-fn spread(values: [F64]) -> F64 { (values.max() else 0.0) - (values.min() else 0.0) }
+fn range_of(values: [F64]) -> F64 { (values.max() else 0.0) - (values.min() else 0.0) }
 
 // Whether one of these bars turns with this joint.
 internal spec fn turns_any(bars: [Bar], joint: Int) -> Bool {
@@ -140,22 +140,22 @@ internal spec fn Structure.can_take_moment(self, joint: Size) -> Bool {
 
 // For each joint, the length of the longest member that turns with it. That's none where every
 // member is hinged.
-internal fn Structure.rigid_reaches(self) -> List<F64?> {
+internal fn Structure.longest_turning_members(self) -> List<F64?> {
   claim result.size == @joints.size
-  claim every at, reach in result { (reach is not none) == turns_any(@bars, at) }
+  claim every at, length in result { (length is not none) == turns_any(@bars, at) }
 
-  var reaches: List<F64?> = List.filled(@joints.size, none)
+  var lengths: List<F64?> = List.filled(@joints.size, none)
   for bar in @bars {
     if not bar.hinges.at_start {
-      reaches[bar.start] = max(bar.length, reaches[bar.start] else 0.0)
+      lengths[bar.start] = max(bar.length, lengths[bar.start] else 0.0)
     }
 
     if not bar.hinges.at_end {
-      reaches[bar.end] = max(bar.length, reaches[bar.end] else 0.0)
+      lengths[bar.end] = max(bar.length, lengths[bar.end] else 0.0)
     }
   }
 
-  reaches
+  lengths
 }
 
 // For each joint, whether a member or a support gives it a rotation of its own.
@@ -163,8 +163,8 @@ internal fn Structure.has_rotations(self) -> List<Bool> {
   claim result.size == @joints.size
   claim every at, has_rotation in result { has_rotation == @can_take_moment(at) }
 
-  reaches = @rigid_reaches()
-  List.filled_by(@joints.size, at => reaches[at] is not none or @is_held[freedom(at, :rotation)])
+  lengths = @longest_turning_members()
+  List.filled_by(@joints.size, at => lengths[at] is not none or @is_held[freedom(at, :rotation)])
 }
 
 fn Structure.add_joint(edit self, joint: Joint) {
@@ -209,8 +209,8 @@ fn rounding_between(a: F64, b: F64) -> F64 { F64.epsilon() * max(a.abs(), b.abs(
 // A millionth of the frame's size. Halves are measured, so that it can't overflow.
 fn Structure.shortest_allowed(self) -> F64 {
   ends = @reached_joints()
-  half_width = spread(ends.map(at => @joints[at].x / 2.0))
-  half_height = spread(ends.map(at => @joints[at].y / 2.0))
+  half_width = range_of(ends.map(at => @joints[at].x / 2.0))
+  half_height = range_of(ends.map(at => @joints[at].y / 2.0))
   max(half_width, half_height) / 500_000.0
 }
 

@@ -16,7 +16,7 @@ internal fn Unknowns.new(structure: Structure) -> Unknowns {
     turns_any(structure.bars, joint) or not result.freedoms.has(freedom(joint, :rotation))
   }
 
-  turns_a_member = structure.rigid_reaches().map(reach => reach is not none)
+  turns_a_member = structure.longest_turning_members().map(length => length is not none)
   var freedoms = List<Size>()
   var columns: List<Size?> = List.filled(structure.is_held.size, none)
   for joint in banded_order(structure) {

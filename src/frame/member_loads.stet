@@ -2,7 +2,7 @@
 import ./force { EndForces, Force }
 import ./model { Hinges }
 
-internal data SpanLoads { points: List<Point> = [], spreads: List<Spread> = [] }
+internal data MemberLoads { points: List<Point> = [], spreads: List<Spread> = [] }
 
 // `at`, `from` and `to` are distances from the member's start.
 internal data Point { at: F64, force: Force }
@@ -53,17 +53,17 @@ fn Spread.as_points(self, from: F64, to: F64) -> List<Point> {
 }
 
 // Point loads that stand in for whatever is distributed between two places.
-internal fn SpanLoads.spreads_between(self, from: F64, to: F64) -> List<Point> {
+internal fn MemberLoads.spreads_between(self, from: F64, to: F64) -> List<Point> {
   @spreads.flat_map(spread => spread.as_points(max(from, spread.from), min(to, spread.to)))
 }
 
 // Point loads that stand in for all of the loads.
-internal fn SpanLoads.as_points(self, length: F64) -> List<Point> {
+internal fn MemberLoads.as_points(self, length: F64) -> List<Point> {
   @points + @spreads_between(0.0, length)
 }
 
 // The member's ends and each place where its load changes abruptly, in order.
-internal fn SpanLoads.breaks(self, length: F64) -> List<F64> {
+internal fn MemberLoads.breaks(self, length: F64) -> List<F64> {
   var places: List<F64> = [0.0, length]
   for point in @points { places.push(point.at) }
   for spread in @spreads { places.extend([spread.from, spread.to]) }
@@ -72,12 +72,12 @@ internal fn SpanLoads.breaks(self, length: F64) -> List<F64> {
   places
 }
 
-internal fn SpanLoads.is_empty(self) -> Bool { @points.is_empty() and @spreads.is_empty() }
+internal fn MemberLoads.is_empty(self) -> Bool { @points.is_empty() and @spreads.is_empty() }
 
-internal fn SpanLoads.has_point_at(self, at: F64) -> Bool { @points.any(point => point.at == at) }
+internal fn MemberLoads.has_point_at(self, at: F64) -> Bool { @points.any(point => point.at == at) }
 
 // The whole distributed load at each end of the stretch between two neighboring breaks.
-internal fn SpanLoads.intensities(self, from: F64, to: F64) -> (Force, Force) {
+internal fn MemberLoads.intensities(self, from: F64, to: F64) -> (Force, Force) {
   var first = Force {}, last = Force {}
   for spread in @spreads {
     if spread.from <= from and to <= spread.to {
@@ -90,7 +90,7 @@ internal fn SpanLoads.intensities(self, from: F64, to: F64) -> (Force, Force) {
 }
 
 // What the joints exert on the member while they're locked (the fixed-end forces).
-internal fn SpanLoads.locked_forces(self, length: F64, hinges: Hinges) -> EndForces {
+internal fn MemberLoads.locked_forces(self, length: F64, hinges: Hinges) -> EndForces {
   var forces = EndForces {}
   for point in @as_points(length) { forces += point.locked_forces(length, hinges) }
 
