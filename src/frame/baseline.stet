@@ -17,7 +17,7 @@ internal fn Baseline.new(chain: Chain, structure: Structure) -> Baseline {
 
 // How the span measures one of its members, in this response.
 internal fn Baseline.gauge(self, bar: Bar, response: Response) -> Gauge {
-  direction = between(bar.start, bar.end, @structure).scaled(1.0 / bar.length)
+  direction = between(bar.start, bar.end, @structure).scaled(1.0 / bar.length())
   Gauge {
     start: @deflection(bar.start, response),
     end: @deflection(bar.end, response),

@@ -35,16 +35,16 @@ internal fn deformations(hinges: Hinges) -> List<Deformation> {
 // The force that it takes to cause a unit of this deformation.
 internal fn Deformation.stiffness(self, bar: Bar) -> F64 {
   match self {
-    :stretch => bar.ea / bar.length
-    :arc => bar.ei / bar.length.powi(3)
-    :s_curve | :start_bend | :end_bend => 3.0 * bar.ei / bar.length.powi(3)
+    :stretch => bar.ea / bar.length()
+    :arc => bar.ei / bar.length().powi(3)
+    :s_curve | :start_bend | :end_bend => 3.0 * bar.ei / bar.length().powi(3)
   }
 }
 
 // How much of this deformation comes from a unit of each unknown movement.
 internal fn Deformation.row(self, bar: Bar, unknowns: Unknowns) -> Row {
   // By virtual work, that's the force which a unit of its own force puts on that freedom.
-  forces = @unit_forces(bar.length)
+  forces = @unit_forces(bar.length())
   var entries = List<Entry>()
   for (joint, force) in [(bar.start, forces.start), (bar.end, forces.end)] {
     for direction in Direction.all {
@@ -60,7 +60,7 @@ internal fn Deformation.row(self, bar: Bar, unknowns: Unknowns) -> Row {
 internal fn elastic_forces(bar: Bar, structure: Structure, movements: [Wide]) -> EndForces {
   var forces = EndForces {}
   for (way, force) in resistances(bar, Chord(bar, structure), movements) {
-    forces += way.unit_forces(bar.length) * force
+    forces += way.unit_forces(bar.length()) * force
   }
 
   forces
@@ -76,7 +76,7 @@ internal fn subtract_elastic_forces(
 ) {
   chord = Chord(bar, structure)
   for (way, force) in resistances(bar, chord, movements) {
-    share = force / bar.length
+    share = force / bar.length()
     along = share * way.lengthening
     across = share * (way.start_turn + way.end_turn)
     fx = chord.run.scaled(along).plus(chord.rise.scaled(across))
@@ -94,7 +94,7 @@ internal fn subtract_elastic_forces(
 internal fn elastic_sizes(bar: Bar, movements: [F64]) -> EndForces {
   var sizes = EndForces {}
   for way in deformations(bar.hinges) {
-    unit = way.unit_forces(bar.length).sizes()
+    unit = way.unit_forces(bar.length()).sizes()
     var amount = 0.0
     for (joint, force) in [(bar.start, unit.start), (bar.end, unit.end)] {
       weights = force.turned_sizes(bar.cos, bar.sin)
@@ -134,7 +134,7 @@ fn resistances(bar: Bar, chord: Chord, movements: [Wide]) -> List<(Deformation, 
 
   deformations(bar.hinges).map(way => {
     bending = start_turn.scaled(way.start_turn).plus(end_turn.scaled(way.end_turn))
-    amount = lengthening.scaled(way.lengthening).plus(bending).high / bar.length
+    amount = lengthening.scaled(way.lengthening).plus(bending).high / bar.length()
     (way, way.stiffness(bar) * amount)
   })
 }

@@ -1,7 +1,7 @@
 // The loads that act together in one solution, once they have been checked.
 import ./balance { Tally }
 import ./force { Force }
-import ./member_loads { MemberLoads, Point, Spread, place_on }
+import ./member_loads { MemberLoads, Point, Spread }
 import ./mistakes { Mistake, finite }
 import ./model { Axes, Direction, DistributedLoad, JointLoad, LoadCase, PointLoad, Settlement }
 import ./stated { moment_on, moment_sizes_on, settled }
@@ -138,7 +138,7 @@ fn Loading.add_joint_load(edit self, structure: Structure, load: JointLoad, fact
 fn Loading.add_point_load(edit self, structure: Structure, load: PointLoad, factor: F64) {
   position = structure.bar_named(load.member)
   bar = structure.bars[position]
-  at = distance_on(bar, load.at)
+  at = bar.ruler.place(load.at) else fail off_member(bar, load.at)
   force = finite_force(load.fx, load.fy, load.moment) * factor
   @on_bars[position].points.push(Point { at, force: to_local(force, load.axes, bar) })
   @count(structure, bar, at, to_global(force, load.axes, bar))
@@ -152,7 +152,11 @@ fn Loading.add_distributed_load(
 ) {
   position = structure.bar_named(load.member)
   bar = structure.bars[position]
-  (from, to) = stretch_on(bar, load)
+  from = bar.ruler.place_start(load.from, load.to) else fail off_member(bar, load.from)
+  end = load.to else bar.length()
+  to = bar.ruler.place(end) else fail off_member(bar, end)
+  if to <= from { fail Mistake.backward_load(bar.name) }
+
   first = Force { fx: finite(load.wx, "wx"), fy: finite(load.wy, "wy") } * factor
   last = Force {
     fx: finite(load.wx_end else load.wx, "wx_end"),
@@ -190,24 +194,8 @@ fn Loading.count(edit self, structure: Structure, bar: Bar, at: F64, force: Forc
   @tally.add_load(force, start.x, start.y, offset: (at * bar.cos, at * bar.sin))
 }
 
-fn distance_on(bar: Bar, distance: F64) -> F64 {
-  place_on(bar.length, bar.rounding, distance)
-    else fail Mistake.off_member(bar.name, distance, bar.length)
-}
-
-// Where a distributed load begins and ends.
-fn stretch_on(bar: Bar, load: DistributedLoad) -> (F64, F64) {
-  var from = distance_on(bar, load.from)
-  to = distance_on(bar, load.to else bar.length)
-
-  // One that lies wholly within the rounding of the member's end keeps its width.
-  if from == bar.length and load.to is some(written) {
-    width = min(written, bar.length + bar.rounding) - load.from
-    if 1e-9 * bar.length < width <= bar.length { from -= width }
-  }
-
-  if to <= from { fail Mistake.backward_load(bar.name) }
-  (from, to)
+fn off_member(bar: Bar, distance: F64) -> Mistake {
+  Mistake.off_member(bar.name, distance, bar.length())
 }
 
 fn to_local(force: Force, axes: Axes, bar: Bar) -> Force {

@@ -10,32 +10,6 @@ internal data Point { at: F64, force: Force }
 // A force for each unit of length, which changes evenly from `first` to `last`.
 internal data Spread { from: F64, to: F64, first: Force, last: Force }
 
-// Returns none if this distance isn't on the member. One that's within a billionth of the length
-// from an end counts as that end. The length may itself be out by `rounding`, so the far end takes
-// in that much more.
-internal fn place_on(length: F64, rounding: F64, distance: F64) -> F64? {
-  // Every distance that may be on the member is accepted, and none that's clearly off it.
-  claim if 0.0 <= distance <= length { result is not none }
-  claim if length > 0.0 and rounding >= 0.0 and distance >= 0.0 and distance - length <= rounding {
-    result is not none
-  }
-
-  claim if 0.0 < length <= F64.max_value() and rounding >= 0.0 and result is some(at) {
-    0.0 <= at <= length
-      and (at == distance
-        or (at == 0.0 and distance.abs() <= 1e-9 * length)
-        or (at == length and (distance - length).abs() <= 1e-9 * length + rounding))
-  }
-
-  // However coarse the coordinates, no load is moved to the tip from well within the member.
-  claim if length > 0.0 and result == length { length - distance <= 1e-3 * length }
-
-  if distance.abs() <= 1e-9 * length { return 0.0 }
-  is_near_end = (distance - length).abs() <= 1e-9 * length + rounding
-  if is_near_end and length - distance <= 1e-3 * length { return length }
-  if 0.0 < distance <= length { distance } else { none }
-}
-
 fn Spread.intensity(self, at: F64) -> Force {
   @first + (@last - @first) * ((at - @from) / (@to - @from))
 }

@@ -150,11 +150,11 @@ internal fn ErrorEstimate.of_offset(
   largest_movement: F64,
 ) -> OffsetNoise {
   var doubtful = Force {}
-  for point in loads.as_points(bar.length) {
+  for point in loads.as_points(bar.length()) {
     // On a slope, one part of a load may be nothing but the rounding of the other.
     Force { fx, fy, moment } = point.force.sizes()
     (pull, push) = (min(fx, doubt * (fx + fy)), min(fy, doubt * (fx + fy)))
-    doubtful += Force { fx: pull, fy: push, moment: doubt * moment + push * bar.length }
+    doubtful += Force { fx: pull, fy: push, moment: doubt * moment + push * bar.length() }
   }
 
   (error, most) = (largest_offset(@in_bars[position], bar), largest_offset(doubtful, bar))
@@ -169,8 +169,8 @@ internal fn ErrorEstimate.of_offset(
 // How far an axial force and a moment of up to these sizes can move a member's middle.
 fn largest_offset(sizes: Force, bar: Bar) -> OffsetNoise {
   OffsetNoise {
-    along: sizes.fx / bar.ea * bar.length / 4.0,
-    across: if bar.ei > 0.0 { sizes.moment / bar.ei * bar.length.powi(2) / 8.0 } else { 0.0 },
+    along: sizes.fx / bar.ea * bar.length() / 4.0,
+    across: if bar.ei > 0.0 { sizes.moment / bar.ei * bar.length().powi(2) / 8.0 } else { 0.0 },
   }
 }
 
@@ -222,7 +222,8 @@ fn either_way(edit rng: Rng) -> F64 { 2.0 * rng.float() - 1.0 }
 fn askew_sizes(forces: EndForces, bar: Bar, structure: Structure) -> EndForces {
   if bar.cos == 0.0 or bar.sin == 0.0 { return EndForces {} }
   (start, end) = (structure.joints[bar.start], structure.joints[bar.end])
-  angle = 8.0 * [start.x, start.y, end.x, end.y].map(value => last_place(value)).sum() / bar.length
+  angle =
+    8.0 * [start.x, start.y, end.x, end.y].map(value => last_place(value)).sum() / bar.length()
   EndForces { start: across(forces.start), end: across(forces.end) } * angle
 }
 
@@ -244,10 +245,10 @@ fn end_sizes(forces: EndForces, bar: Bar) -> EndForces {
 // The fixed-end forces of a member's loads, added so that none cancel.
 fn locked_sizes(loads: MemberLoads, bar: Bar) -> EndForces {
   var sizes = EndForces {}
-  for point in loads.as_points(bar.length) {
+  for point in loads.as_points(bar.length()) {
     // On a slope, turning a load into the member's axes has mixed the rounding of its two parts.
     force = point.force.sizes().turned_sizes(bar.cos, bar.sin).turned_sizes(bar.cos, bar.sin)
-    sizes += Point { at: point.at, force }.locked_forces(bar.length, bar.hinges).sizes()
+    sizes += Point { at: point.at, force }.locked_forces(bar.length(), bar.hinges).sizes()
   }
 
   sizes
@@ -267,6 +268,6 @@ fn on_joints(ends: [EndForces], structure: Structure, loading: Loading) -> List<
 // The errors anywhere along a member, given those at its ends.
 fn along(bar: Bar, ends: EndForces) -> Force {
   both = ends.start + ends.end
-  shear = both.fy + both.moment / bar.length
-  Force { fx: both.fx, fy: shear, moment: shear * bar.length }
+  shear = both.fy + both.moment / bar.length()
+  Force { fx: both.fx, fy: shear, moment: shear * bar.length() }
 }

@@ -85,7 +85,7 @@ pub fn Response.shapes(self) -> List<Shape> { List.filled_by(@bars.size, i => @s
 internal fn Response.shape_of(self, position: Size) -> Shape {
   (bar, forces) = (@bars[position], @members[position])
   noise = @errors.of_offset(position, bar, forces.loads, @largest_movement)
-  shape = Shape(bar, forces, @tip(bar.start, 0.0), @tip(bar.end, bar.length), noise)
+  shape = Shape(bar, forces, @tip(bar.start, 0.0), @tip(bar.end, bar.length()), noise)
   if not shape.is_finite() { fail Inaccurate { name: @name } }
   shape
 }

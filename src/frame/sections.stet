@@ -1,8 +1,9 @@
 // The forces within a member, at any point along it.
 import ./force { EndForces, Force }
-import ./member_loads { MemberLoads, place_on }
+import ./member_loads { MemberLoads }
 import ./model { Hinges }
 import ./polynomial { Polynomial }
+import ./ruler { Ruler, apart }
 import ./structure { Bar }
 
 // The forces where a member is cut, `at` from its start. Seen with the start on the left, tension
@@ -18,7 +19,7 @@ pub type MemberForces {
   pub readonly start: Section,  // at the joint, and so outside any load that's on the member's tip
   pub readonly end: Section,
   internal readonly loads: MemberLoads,
-  rounding: F64,  // of its length
+  ruler: Ruler,
 }
   // A hinge never carries a bending moment.
   claim not @hinges.at_start or @start.moment == 0.0
@@ -35,17 +36,17 @@ internal fn MemberForces.new(bar: Bar, ends: EndForces, take loads: MemberLoads)
     name: bar.name,
     hinges: bar.hinges,
     start: Section { at: 0.0, axial: 0.0 - start.fx, shear: start.fy, moment: start_moment },
-    end: Section { at: bar.length, axial: end.fx, shear: 0.0 - end.fy, moment: end_moment },
+    end: Section { at: bar.length(), axial: end.fx, shear: 0.0 - end.fy, moment: end_moment },
     loads,
-    rounding: bar.rounding,
+    ruler: bar.ruler,
   }
 }
 
-pub fn MemberForces.length(self) -> F64 { @end.at }
+pub fn MemberForces.length(self) -> F64 { @ruler.length }
 
 // Returns the forces at this distance from the start, or none if that isn't on the member.
 pub fn MemberForces.section(self, at: F64, side: Side = :before) -> Section? {
-  @cut(try place_on(@length(), @rounding, at), side)
+  @cut(try @ruler.place(at), side)
 }
 
 // Works in from the nearer end, so that the moment at a hinge picks up no rounding.
@@ -82,14 +83,14 @@ pub fn MemberForces.sections(self, divisions: Int = 1) -> List<Section> {
   claim not @hinges.at_start or result[0].moment == 0.0
   claim not @hinges.at_end or result[result.size - 1].moment == 0.0
 
-  marks = List.filled_by(divisions - 1, i => @length() * F64(i + 1) / F64(divisions))
+  marks = @ruler.divisions(divisions)
   breaks = @loads.breaks(@length())
   var sections: List<Section> = [@start]
   for i in 1..breaks.size {
     (from, to) = (breaks[i - 1], breaks[i])
     if @loads.has_point_at(from) { sections.push(@cut(from, :after)) }
     var places = @peaks(from, to)
-    places.extend(marks.filter(at => from + @rounding < at < to - @rounding))
+    places.extend(marks.filter(at => @ruler.is_clear_between(at, from, to)))
     for at in apart(places, from, to) { sections.push(@cut(at, :before)) }
     if to < @length() or @loads.has_point_at(to) { sections.push(@cut(to, :before)) }
   }
@@ -132,15 +133,4 @@ fn roots(a: F64, b: F64, c: F64) -> List<F64> {
   discriminant = (b / size).powi(2) - 4.0 * (a / size) * (c / size)
   q = -(b + size * discriminant.sqrt().copysign(b)) / 2.0
   [q / a, c / q].filter(root => root.is_finite())
-}
-
-// The places that are between two others, in order, without those that only rounding sets apart.
-internal fn apart(places: [F64], from: F64, to: F64) -> List<F64> {
-  gap = 1e-7 * (to - from)
-  var kept = List<F64>()
-  for at in places.sorted() {
-    if (kept.last() else from) + gap < at < to - gap { kept.push(at) }
-  }
-
-  kept
 }

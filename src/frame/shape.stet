@@ -2,11 +2,12 @@
 //
 // A point moves with the line between the member's ends, plus an offset that comes from the forces
 // within the member. The two are kept apart, so that a huge movement can't swamp an ordinary sag.
-import ./member_loads { MemberLoads, place_on }
+import ./member_loads { MemberLoads }
 import ./noise { OffsetNoise }
 import ./peaks { Deflection, Peak, first_largest }
 import ./polynomial { Polynomial }
-import ./sections { MemberForces, apart }
+import ./ruler { apart }
+import ./sections { MemberForces }
 import ./structure { Bar }
 
 // The movement, in the frame's axes, of the point that's `at` from a member's start. A part that's
@@ -43,7 +44,7 @@ internal fn Shape.new(
 // Adds up the strain and the curvature from the member's start. That needs no joint's rotation, so
 // a hinge is no special case.
 fn pieces_of(bar: Bar, forces: MemberForces) -> List<Piece> {
-  breaks = forces.loads.breaks(bar.length)
+  breaks = forces.loads.breaks(bar.length())
   var pieces = List<Piece>(), stretch = 0.0, slope = 0.0, bend = 0.0
   for i in 1..breaks.size {
     (from, to) = (breaks[i - 1], breaks[i])
@@ -58,7 +59,7 @@ fn pieces_of(bar: Bar, forces: MemberForces) -> List<Piece> {
 
   // What that comes to at the far end is already in the line between the ends.
   for edit piece in pieces {
-    share = Polynomial.line(piece.from / bar.length, piece.to / bar.length)
+    share = Polynomial.line(piece.from / bar.length(), piece.to / bar.length())
     piece.along = piece.along.plus(share.scaled(-stretch))
     piece.across = piece.across.plus(share.scaled(-bend))
   }
@@ -81,9 +82,9 @@ internal fn Shape.is_finite(self) -> Bool {
 // Returns the movement at this distance from the start, or none if that isn't on the member, or its
 // movement isn't known.
 pub fn Shape.movement(self, at: F64) -> PointMovement? {
-  place = try place_on(@bar.length, @bar.rounding, at)
+  place = try @bar.ruler.place(at)
   if place == 0.0 { return @start }
-  if place == @bar.length { return @end }
+  if place == @bar.length() { return @end }
   if @is_known() { @inside(place) } else { none }
 }
 
@@ -94,11 +95,11 @@ pub fn Shape.movements(self, divisions: Int = 1) -> List<PointMovement> {
   require divisions >= 1
 
   if not @is_known() { return [@start, @end] }
-  var places = List.filled_by(divisions - 1, i => @bar.length * F64(i + 1) / F64(divisions))
+  var places = @bar.ruler.divisions(divisions)
   peaks = @peaks(Gauge {})
   if not peaks.all(peak => peak.deflection.may_be_rounding()) {
     worst = peaks[first_largest(peaks.map(peak => peak.deflection.value.abs()))].at
-    if places.all(at => (at - worst).abs() > 1e-7 * @bar.length) { places.push(worst) }
+    if places.all(at => @bar.ruler.are_apart(at, worst)) { places.push(worst) }
   }
 
   [@start] + places.sorted().map(at => @inside(at)) + [@end]
@@ -106,7 +107,7 @@ pub fn Shape.movements(self, divisions: Int = 1) -> List<PointMovement> {
 
 fn Shape.inside(self, at: F64) -> PointMovement {
   (along, across) = @offset(at)
-  (share, noise) = (at / @bar.length, @noise_at(at))
+  (share, noise) = (at / @bar.length(), @noise_at(at))
   (cos, sin) = (@bar.cos, @bar.sin)
   PointMovement {
     at,
@@ -126,7 +127,7 @@ fn Shape.offset(self, at: F64) -> (F64, F64) {
 
 // Like the offset, its noise dies away at the ends.
 fn Shape.noise_at(self, at: F64) -> OffsetNoise {
-  share = at / @bar.length
+  share = at / @bar.length()
   @noise * (4.0 * share * (1.0 - share))
 }
 
@@ -145,7 +146,7 @@ internal fn Shape.peaks(self, gauge: Gauge) -> List<Peak> {
 
   member = @bar.name
   var points = @turns(gauge).map(at => Peak { member, at, deflection: @deflection(gauge, at) })
-  points.push(Peak { member, at: @bar.length, deflection: gauge.end })
+  points.push(Peak { member, at: @bar.length(), deflection: gauge.end })
 
   // A break on the way up to a peak is left out, since one that's very near would tie with it.
   var peaks: List<Peak> = [Peak { member, at: 0.0, deflection: gauge.start }]
@@ -166,7 +167,7 @@ fn Shape.turns(self, gauge: Gauge) -> List<F64> {
   var places = List<F64>()
   for piece in @pieces {
     Piece { from, to, along, across } = piece
-    rise = (gauge.end.value - gauge.start.value) * ((to - from) / @bar.length)
+    rise = (gauge.end.value - gauge.start.value) * ((to - from) / @bar.length())
     curve = across.scaled(gauge.cos).plus(along.scaled(gauge.sin)).plus(Polynomial.line(0.0, rise))
     if from > 0.0 { places.push(from) }
     places += apart(curve.turning_points().map(share => interpolate(from, to, share)), from, to)
@@ -177,7 +178,7 @@ fn Shape.turns(self, gauge: Gauge) -> List<F64> {
 
 fn Shape.deflection(self, gauge: Gauge, at: F64) -> Deflection {
   (along, across) = @offset(at)
-  share = at / @bar.length
+  share = at / @bar.length()
   Gauge { start, end, cos, sin } = gauge
   Deflection {
     value: interpolate(start.value, end.value, share) + (sin * along + cos * across),

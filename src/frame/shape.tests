@@ -111,9 +111,9 @@ test "a point on any member moves as a joint there would" (seed: u32) {
   name = ["dead", "both"][rng.below(2)]
   index = rng.below(model.members.size)
   shape = response_to(name, model).shape_of(index)
-  at = shape.bar.length * (0.01 + 0.98 * rng.float())
+  at = shape.bar.length() * (0.01 + 0.98 * rng.float())
 
-  model.cut(index, at, shape.bar.length)
+  model.cut(index, at, shape.bar.length())
   joint = response_to(name, model).displacement("cut") else panic("the joint is missing")
   shape.expect_at(at, joint.x, joint.y)
 }
@@ -165,7 +165,7 @@ test "no point of any member is further from the line between its ends than thos
 }
 
 fn Shape.sag(self, point: PointMovement) -> F64 {
-  share = point.at / @bar.length
+  share = point.at / @bar.length()
   x = point.x - @start.x - share * (@end.x - @start.x)
   y = point.y - @start.y - share * (@end.y - @start.y)
   (@bar.cos * y - @bar.sin * x).abs()

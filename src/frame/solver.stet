@@ -148,7 +148,7 @@ fn Solver.state_at(
 
   end_forces = List.filled_by(structure.bars.size, i => {
     bar = structure.bars[i]
-    locked = loading.on_bars[i].locked_forces(bar.length, bar.hinges)
+    locked = loading.on_bars[i].locked_forces(bar.length(), bar.hinges)
     locked + elastic_forces(bar, structure, movements)
   })
 

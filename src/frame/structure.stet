@@ -1,6 +1,7 @@
 // The frame without its loads, once it has been checked and its names have been looked up.
 import ./mistakes { Mistake, add_name, checking, finite, positive }
 import ./model { Direction, Hinges, Joint, Member, Model, Support }
+import ./ruler { Ruler }
 import ./stated { is_held_by }
 import ./unjoined { first_unjoined }
 
@@ -26,14 +27,15 @@ internal data Bar {
   name: Text,
   start: Size,
   end: Size,
-  length: F64,
-  rounding: F64,  // how far the length may be from the one that its coordinates give as written
+  ruler: Ruler,
   cos: F64,
   sin: F64,
   ea: F64,
   ei: F64,
   hinges: Hinges,
 }
+
+internal fn Bar.length(self) -> F64 { @ruler.length }
 
 // A freedom is one direction at one joint. Lists with a value for each are indexed by this.
 internal fn freedom(joint: Size, direction: Direction) -> Size { 3 * joint + Int(direction) }
@@ -147,11 +149,11 @@ internal fn Structure.longest_turning_members(self) -> List<F64?> {
   var lengths: List<F64?> = List.filled(@joints.size, none)
   for bar in @bars {
     if not bar.hinges.at_start {
-      lengths[bar.start] = max(bar.length, lengths[bar.start] else 0.0)
+      lengths[bar.start] = max(bar.length(), lengths[bar.start] else 0.0)
     }
 
     if not bar.hinges.at_end {
-      lengths[bar.end] = max(bar.length, lengths[bar.end] else 0.0)
+      lengths[bar.end] = max(bar.length(), lengths[bar.end] else 0.0)
     }
   }
 
@@ -185,13 +187,13 @@ fn Structure.add_member(edit self, member: Member) {
   if length == 0.0 { fail Mistake.no_length }
 
   (cos, sin) = (run / length, rise / length)
+  rounding = cos.abs() * rounding_between(a.x, b.x) + sin.abs() * rounding_between(a.y, b.y)
   needs_no_ei = member.hinges == :both and member.ei == 0.0
   @bars.push(Bar {
     name: member.name,
     start,
     end,
-    length,
-    rounding: cos.abs() * rounding_between(a.x, b.x) + sin.abs() * rounding_between(a.y, b.y),
+    ruler: Ruler { length, rounding },
     cos,
     sin,
     ea: positive(member.ea, "ea"),
@@ -219,7 +221,7 @@ fn Structure.shortest_allowed(self) -> F64 {
 fn Structure.refuse_slivers(self) {
   for bar in @bars {
     checking("member", bar.name, () => {
-      if bar.length < @shortest { fail Mistake.sliver(bar.length, @shortest) }
+      if bar.length() < @shortest { fail Mistake.sliver(bar.length(), @shortest) }
     })
   }
 }

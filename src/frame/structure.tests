@@ -13,7 +13,7 @@ test "names become positions, and a member gets its length and direction" {
   model.joints = joints_at([(1.0, 1.0), (-2.0, 5.0)])
   structure = Structure(model)
   bar = structure.bars[0]
-  expect (bar.start, bar.end, bar.length, bar.cos, bar.sin) == (0, 1, 5.0, -0.6, 0.8)
+  expect (bar.start, bar.end, bar.length(), bar.cos, bar.sin) == (0, 1, 5.0, -0.6, 0.8)
   expect structure.is_held == [true, true, false, false, true, false]
 }
 

@@ -30,7 +30,7 @@ internal fn first_unjoined(structure: Structure) -> (Size, Size)? {
 
 // A thousandth of the member's length, plus what rounding may add to a distance of just that much.
 fn clearance(bar: Bar, start: Joint) -> F64 {
-  bar.length / 1000.0 + 4.0 * F64.epsilon() * max(bar.length, max(start.x.abs(), start.y.abs()))
+  bar.length() / 1000.0 + 4.0 * F64.epsilon() * max(bar.length(), max(start.x.abs(), start.y.abs()))
 }
 
 // Of joints that are sorted by one coordinate, those where it's within a margin of a to b.
@@ -42,6 +42,6 @@ fn strip(sorted: [Size], a: F64, b: F64, margin: F64, coordinate: fn(Size) -> F6
 // How far a joint is from the nearest point of a member.
 fn distance_to(bar: Bar, start: Joint, joint: Joint) -> F64 {
   (x, y) = (joint.x - start.x, joint.y - start.y)
-  along = (x * bar.cos + y * bar.sin).clamp(0.0, bar.length)
+  along = (x * bar.cos + y * bar.sin).clamp(0.0, bar.length())
   (x - along * bar.cos).hypot(y - along * bar.sin)
 }
