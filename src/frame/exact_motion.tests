@@ -6,7 +6,7 @@ import random
 import ./analysis { analyze }
 import ./drawn { draw_frame, position }
 import ./model { Direction, Joint, Model }
-import ./stability { Mechanism, find_mechanisms }
+import ./stability { Mechanism, find_mechanisms_within }
 import ./structure { Structure }
 import ./unknowns { Unknowns }
 
@@ -103,7 +103,7 @@ test "so they are when a frame is searched a part at a time, as a large one is" 
   for _ in 0..5 {
     model = draw_frame(edit rng)
     structure = Structure(model)
-    expect_exact(find_mechanisms(structure, Unknowns(structure), effort: rng.below(60)), model)
+    expect_exact(find_mechanisms_within(rng.below(60), structure, Unknowns(structure)), model)
   }
 }
 

@@ -2,6 +2,7 @@
 import ./model { Direction }
 import ./structure { Structure, freedom, turns_any }
 
+// Joints that members connect have their columns together, with no other joint's among them.
 internal type Unknowns {
   pub readonly freedoms: List<Size>,  // the freedom in each column
   pub readonly columns: List<Size?>,  // the column of each freedom, if it has one
@@ -42,6 +43,9 @@ table is_unknown(direction: Direction, is_held: Bool, turns_a_member: Bool) -> B
 
 // Orders the joints so that each member's two are close together, however the model lists them.
 // This is reverse Cuthill-McKee, without its sort by degree.
+//
+// It finishes each connected piece of the frame before it begins another. `Part.split` relies on
+// that to find the pieces, and without it a frame with many would take minutes to be explained.
 fn banded_order(structure: Structure) -> List<Size> {
   count = structure.joints.size
   var neighbors = List.filled(count, List<Size>())
