@@ -75,39 +75,63 @@ pub fn analyze(model: Model) -> Outcome {
   claim if succeeds and result is :solved(results) { checks_each_span(results.spans, model.spans) }
 
   structure = Structure(model)
+  loadings = loadings_of(model, structure)
+  chains = chains_of(model.spans, structure, loadings)
+  case_count = model.cases.size
+
+  proof only_supports_settle(structure, model)
+  proof same_joints_spin(loadings[..case_count], structure, model)
+  unknowns = Unknowns(structure)
+  mechanisms =
+    find_mechanisms(structure, unknowns) + spinning_joints(structure, loadings[..case_count])
+  if not mechanisms.is_empty() { return :unstable(mechanisms) }
+
+  var solved = responses(Solver(structure, unknowns), structure, loadings)
+  spans = chains.map(chain => SpanChecks(chain, structure, solved))
+  combinations = solved.split_off(case_count)
+
+  proof cases_settle(solved, loadings[..case_count], structure, model)
+  proof combinations_settle(combinations, loadings[case_count..], structure, model)
+  :solved(Results { cases: solved, combinations, spans })
+}
+
+// A loading for each case, and then one for each combination. No two have the same name.
+fn loadings_of(model: Model, structure: Structure) -> List<Loading> {
+  claim if succeeds { result.size == model.cases.size + model.combinations.size }
+  claim if succeeds {
+    every i, case in model.cases { is_case(result[i], case, structure) }
+  }
+
+  claim if succeeds {
+    every i, combination in model.combinations {
+      is_combination(result[model.cases.size + i], combination, model.cases, structure)
+    }
+  }
+
+  claim if succeeds {
+    every case in model.cases {
+      every it in case.settlements { structure.holds(it.joint, it.direction) }
+    }
+  }
+
+  claim if succeeds {
+    every combination in model.combinations { names_only_cases(combination, model.cases) }
+  }
+
   var names = Map<Text, Size>()
-  cases = model.cases.map(case => checking("case", case.name, () => {
+  var loadings = model.cases.map(case => checking("case", case.name, () => {
     add_name(edit names, case.name)
     case_loading(case, structure)
   }))
 
-  combinations = model.combinations.map(
-    combination => checking("combination", combination.name, () => {
+  loadings.append(
+    model.combinations.map(combination => checking("combination", combination.name, () => {
       add_name(edit names, combination.name)
       combined_loading(combination, model.cases, structure)
-    })
+    }))
   )
 
-  chains = chains_of(model.spans, structure, names, cases, combinations)
-
-  proof only_supports_settle(structure, model)
-  proof same_joints_spin(cases, structure, model)
-  unknowns = Unknowns(structure)
-  mechanisms = find_mechanisms(structure, unknowns) + spinning_joints(structure, cases)
-  if not mechanisms.is_empty() { return :unstable(mechanisms) }
-
-  solver = Solver(structure, unknowns)
-  var results = Results {
-    cases: responses(solver, structure, cases),
-    combinations: responses(solver, structure, combinations),
-  }
-
-  results.spans =
-    chains.map(chain => SpanChecks(chain, structure, results.cases, results.combinations))
-
-  proof cases_settle(results.cases, cases, structure, model)
-  proof combinations_settle(results.combinations, combinations, structure, model)
-  :solved(results)
+  loadings
 }
 
 fn case_loading(case: LoadCase, structure: Structure) -> Loading {

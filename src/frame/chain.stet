@@ -12,41 +12,34 @@ internal data Chain {
   links: List<Link>,
   length: F64,        // the straight distance from its start to its end
   allowed: F64,       // the deflection that it may have
-  under: List<Size>,  // positions among the cases and then the combinations
+  under: List<Size>,  // the positions of the loadings to check
   is_cantilever: Bool,
 }
 
 // A member of a chain. It's reversed if the chain runs from its end to its start.
 internal data Link { bar: Size, is_reversed: Bool }
 
-// `names` has the position of each loading, counting the cases and then the combinations.
-internal fn chains_of(
-  spans: [Span],
-  structure: Structure,
-  names: Map<Text, Size>,
-  cases: [Loading],
-  combinations: [Loading],
-) -> List<Chain> {
+internal fn chains_of(spans: [Span], structure: Structure, loadings: [Loading]) -> List<Chain> {
   claim if succeeds {
     result.size == spans.size and every i, span in spans {
       result[i].name == span.name and result[i].under.size == span.under.size
     }
   }
 
+  var loading_positions = Map<Text, Size>()
+  for at, loading in loadings { loading_positions[loading.name] = at }
+
   var span_names = Map<Text, Size>()
   spans.map(span => checking("span", span.name, () => {
     add_name(edit span_names, span.name)
-    chain = Chain(span, structure, names)
-    for at in chain.under {
-      loading = if at < cases.size { cases[at] } else { combinations[at - cases.size] }
-      chain.refuse_unknown_shapes(structure, loading)
-    }
+    chain = Chain(span, structure, loading_positions)
+    for at in chain.under { chain.refuse_unknown_shapes(structure, loadings[at]) }
 
     chain
   }))
 }
 
-fn Chain.new(span: Span, structure: Structure, names: Map<Text, Size>) -> Chain {
+fn Chain.new(span: Span, structure: Structure, loading_positions: Map<Text, Size>) -> Chain {
   limit = positive(span.limit, "limit")
   start = structure.joint_named(span.start)
   bars = positions(span.members, "members", name => structure.bar_named(name))
@@ -63,7 +56,7 @@ fn Chain.new(span: Span, structure: Structure, names: Map<Text, Size>) -> Chain 
     length,
     allowed: positive(length / limit, "its length over its limit"),
     under: positions(span.under, "under", name => {
-      names.get(name) else fail Mistake.unknown_loading(name)
+      loading_positions.get(name) else fail Mistake.unknown_loading(name)
     }),
     is_cantilever: span.cantilever,
   }

@@ -54,18 +54,18 @@ pub fn SpanChecks.narrowed(self, names: [Text]) -> SpanChecks? {
   if checks.is_empty() { none } else { SpanChecks { name: @name, checks } }
 }
 
+// There's a response to each of the loadings that the chain was made with.
 internal fn SpanChecks.new(
   chain: Chain,
   structure: Structure,
-  cases: [Response],
-  combinations: [Response],
+  responses: [Response],
 ) -> SpanChecks {
   claim if succeeds {
     result.name == chain.name and result.checks.size == chain.under.size
   }
 
   checks = chain.under.map(at => {
-    response = if at < cases.size { cases[at] } else { combinations[at - cases.size] }
+    response = responses[at]
     check_of(peaks_along(chain, structure, response), response.name, chain.allowed)
   })
 
