@@ -2,7 +2,7 @@
 // shares nothing with the stiffness method whose answer it checks.
 import ./force { Force }
 import ./model { Direction }
-import ./structure { Structure }
+import ./structure { Bar, Structure }
 
 // The share of the forces on a frame that may be left unbalanced.
 internal const tolerance = 1e-9
@@ -31,29 +31,24 @@ internal fn Tally.new(structure: Structure) -> Tally {
   Tally { lever, pivot, softest: stiffnesses.min() else 0.0 }
 }
 
-// Where the forces on a joint are counted. If no member reaches it, its load and its reaction
-// cancel wherever it is. So they're put on the pivot, or far off their rounding would swamp the
-// rest.
-internal fn Tally.place_of(self, joint: Size, structure: Structure) -> (F64, F64) {
-  if not structure.is_reached[joint] { return @pivot }
-  (structure.joints[joint].x, structure.joints[joint].y)
+internal fn Tally.add_joint_load(edit self, structure: Structure, joint: Size, force: Force) {
+  @loads += @count(force, @arm_to(structure, joint))
 }
 
-// Adds a load that acts at a point, or at an offset from it.
-internal fn Tally.add_load(
+// Adds a load that's `at` from a member's start. Its force is in the frame's axes.
+internal fn Tally.add_member_load(
   edit self,
+  structure: Structure,
+  bar: Bar,
+  at: F64,
   force: Force,
-  x: F64,
-  y: F64,
-  offset: (F64, F64) = (0.0, 0.0),
 ) {
-  @net += moved(force, x - @pivot.0 + offset.0, y - @pivot.1 + offset.1)
-  @loads += @size_of(force)
+  (x, y) = @arm_to(structure, bar.start)
+  @loads += @count(force, (x + at * bar.cos, y + at * bar.sin))
 }
 
-internal fn Tally.add_reaction(edit self, force: Force, x: F64, y: F64) {
-  @net += moved(force, x - @pivot.0, y - @pivot.1)
-  @reactions += @size_of(force)
+internal fn Tally.add_reaction(edit self, structure: Structure, joint: Size, force: Force) {
+  @reactions += @count(force, @arm_to(structure, joint))
 }
 
 internal fn Tally.add_settlement(edit self, direction: Direction, amount: F64) {
@@ -79,11 +74,16 @@ internal fn Tally.is_balanced(self) -> Bool {
     and @net.moment.abs() <= allowed * @lever
 }
 
-fn Tally.size_of(self, force: Force) -> F64 {
-  force.fx.abs() + force.fy.abs() + force.moment.abs() / @lever
+// Where a joint's forces are counted, from the pivot. If no member reaches it, its load and its
+// reaction cancel wherever it is. So they get no arm, or far off their rounding would swamp the
+// rest.
+fn Tally.arm_to(self, structure: Structure, joint: Size) -> (F64, F64) {
+  if not structure.is_reached[joint] { return (0.0, 0.0) }
+  (structure.joints[joint].x - @pivot.0, structure.joints[joint].y - @pivot.1)
 }
 
-// What a force at (x, y) comes to at (0, 0).
-fn moved(force: Force, x: F64, y: F64) -> Force {
-  Force { ..force, moment: force.moment + x * force.fy - y * force.fx }
+// Adds a force at the end of this arm to the net force, and returns its size.
+fn Tally.count(edit self, force: Force, arm: (F64, F64)) -> F64 {
+  @net += Force { ..force, moment: force.moment + arm.0 * force.fy - arm.1 * force.fx }
+  force.fx.abs() + force.fy.abs() + force.moment.abs() / @lever
 }

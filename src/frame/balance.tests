@@ -3,10 +3,11 @@ import ./samples { beam, joints_at, member }
 
 // Whether these reactions hold up a load of 10 that's 1 along a beam of 4.
 fn holds_up(left: Force, right: Force, settlement: F64 = 0.0) -> Bool {
-  var tally = Tally(Structure(beam(4.0, [])))
-  tally.add_load(Force { fy: -10.0 }, 1.0, 0.0)
-  tally.add_reaction(left, 0.0, 0.0)
-  tally.add_reaction(right, 4.0, 0.0)
+  structure = Structure(beam(4.0, []))
+  var tally = Tally(structure)
+  tally.add_member_load(structure, structure.bars[0], 1.0, Force { fy: -10.0 })
+  tally.add_reaction(structure, 0, left)
+  tally.add_reaction(structure, 1, right)
   tally.add_settlement(:y, settlement)
   tally.is_balanced()
 }
@@ -27,10 +28,10 @@ test "a large settlement doesn't excuse loads that aren't balanced" {
   expect not holds_up(Force { fy: 7.5001 }, Force { fy: 2.5 }, settlement: 1e12)
 }
 
-// A tally for a frame whose diagonal is 5 units, and which is far from the origin.
-fn far_tally(unit: F64) -> Tally {
+// A frame whose diagonal is 5 units, and which is far from the origin.
+fn far_frame(unit: F64) -> Structure {
   joints = joints_at([(1e6 * unit, 0.0), ((1e6 + 4.0) * unit, 3.0 * unit)])
-  Tally(Structure(Model { joints, members: [member("AB")] }))
+  Structure(Model { joints, members: [member("AB")] })
 }
 
 test "a billionth of the forces may be left over, in any units and anywhere" {
@@ -40,17 +41,31 @@ test "a billionth of the forces may be left over, in any units and anywhere" {
   (share, is_allowed) = each((9e-10, true), (-9e-10, true), (1.1e-9, false), (-1.1e-9, false))
 
   // The load and the reaction each have a size of 10.
-  var tally = far_tally(unit)
-  tally.add_load(load, 1e6 * unit, 0.0)
-  tally.add_reaction(one * (20.0 * share) - load, 1e6 * unit, 0.0)
+  structure = far_frame(unit)
+  var tally = Tally(structure)
+  tally.add_joint_load(structure, 0, load)
+  tally.add_reaction(structure, 0, one * (20.0 * share) - load)
   expect tally.is_balanced() == is_allowed
 }
 
 test "forces whose moments would overflow never balance" {
-  var tally = far_tally(1e10)
-  tally.add_load(Force { fy: -1e300 }, 1e16, 0.0)
-  tally.add_reaction(Force { fy: 1e300 }, 1e16, 0.0)
+  structure = far_frame(1e10)
+  var tally = Tally(structure)
+  tally.add_joint_load(structure, 0, Force { fy: -1e300 })
+  tally.add_reaction(structure, 0, Force { fy: 1e300 })
   expect not tally.is_balanced()
+}
+
+test "the forces on a joint that no member reaches don't swamp the rest, however far off it is" {
+  joints = joints_at([(0.0, 0.0), (4.0, 0.0), (1e300, -1e300)])
+  structure = Structure(Model { joints, members: [member("AB")] })
+  var tally = Tally(structure)
+  tally.add_joint_load(structure, 1, Force { fy: -10.0 })
+  tally.add_joint_load(structure, 2, Force { fx: 1.0, fy: 2.0 })
+  tally.add_reaction(structure, 2, Force { fx: -1.0, fy: -2.0 })
+  moment = each(0.0, 40.0)
+  tally.add_reaction(structure, 0, Force { fy: 10.0, moment })
+  expect tally.is_balanced() == (moment == 40.0)
 }
 
 test "with only settlements, the softest member sets the force that they stand for" {

@@ -131,8 +131,7 @@ fn Loading.add_joint_load(edit self, structure: Structure, load: JointLoad, fact
   force = finite_force(load.fx, load.fy, load.moment) * factor
   @on_joints[joint] += force
   @load_sizes[joint] += force.sizes()
-  (x, y) = @tally.place_of(joint, structure)
-  @tally.add_load(force, x, y)
+  @tally.add_joint_load(structure, joint, force)
 }
 
 fn Loading.add_point_load(edit self, structure: Structure, load: PointLoad, factor: F64) {
@@ -141,7 +140,7 @@ fn Loading.add_point_load(edit self, structure: Structure, load: PointLoad, fact
   at = bar.ruler.place(load.at) else fail off_member(bar, load.at)
   force = finite_force(load.fx, load.fy, load.moment) * factor
   @on_bars[position].points.push(Point { at, force: to_local(force, load.axes, bar) })
-  @count(structure, bar, at, to_global(force, load.axes, bar))
+  @tally.add_member_load(structure, bar, at, to_global(force, load.axes, bar))
 }
 
 fn Loading.add_distributed_load(
@@ -172,8 +171,9 @@ fn Loading.add_distributed_load(
 
   // The load is two triangles, each of which acts a third of the way from its tall side.
   width = to - from
-  @count(structure, bar, from + width / 3.0, to_global(first, load.axes, bar) * (width / 2.0))
-  @count(structure, bar, to - width / 3.0, to_global(last, load.axes, bar) * (width / 2.0))
+  for (at, tall) in [(from + width / 3.0, first), (to - width / 3.0, last)] {
+    @tally.add_member_load(structure, bar, at, to_global(tall, load.axes, bar) * (width / 2.0))
+  }
 }
 
 fn Loading.add_settlement(edit self, structure: Structure, settlement: Settlement, factor: F64) {
@@ -186,12 +186,6 @@ fn Loading.add_settlement(edit self, structure: Structure, settlement: Settlemen
   @settlements[at] += amount
   @settlement_sizes[at] += amount.abs()
   @tally.add_settlement(settlement.direction, amount)
-}
-
-// Adds a force that acts on a member to the tally.
-fn Loading.count(edit self, structure: Structure, bar: Bar, at: F64, force: Force) {
-  start = structure.joints[bar.start]
-  @tally.add_load(force, start.x, start.y, offset: (at * bar.cos, at * bar.sin))
 }
 
 fn off_member(bar: Bar, distance: F64) -> Mistake {

@@ -175,8 +175,7 @@ fn with_reactions(take tally: Tally, reactions: [Reaction], structure: Structure
   for reaction in reactions {
     at = structure.joint_named(reaction.joint) catch _ { panic("a reaction is at a joint") }
     force = Force { fx: reaction.fx, fy: reaction.fy, moment: reaction.moment }
-    (x, y) = tally.place_of(at, structure)
-    tally.add_reaction(force, x, y)
+    tally.add_reaction(structure, at, force)
   }
 
   tally
