@@ -52,7 +52,6 @@
 
 ### What's printed
 
-- The tables have six digits. The library and the JSON round nothing.
 - A member's largest deflection gets no row of its own if it's within a ten-millionth of the member's length of another row, or if the member is straight but for rounding. The table prints rows that agree in all six digits just once.
 - Of peaks that tie, a check has the first one's place and sign, and the largest one's size. Every joint of a span counts as a peak, and belongs to the first of its members along the span.
 - A passing check whose deflections may all be rounding is placed at the span's start, and counts as 0 in choosing which governs. A failing check is never shown as 0, and fails its span even where the one that governs is a billionth lower and passes.

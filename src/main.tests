@@ -8,6 +8,7 @@ import ./frame/sections { Section }
 import ./frame/solving { solve }
 import ./tables { all_rows, table_rows }
 
+const readme: Str = embed "../README.md"
 const portal: Str = embed "../examples/portal.json"
 const sway: Str = embed "../examples/sway.json"
 const beam: Str = embed "../examples/beam.json"
@@ -47,6 +48,17 @@ test "a stable frame's results are tables, without rounding noise" with scenario
     """
   with_tool(() => {
     expect run_command("--divisions 3", input: beam) == CommandResult { stdout: expected }
+  })
+}
+
+test "the README shows its first model as it is, and what the command really prints"
+    with scenarios {
+  shown = readme.replace("\n    ", "\n")
+  expect shown.contains("\n\n{beam}\n")
+  with_tool(() => {
+    for model in [beam, sway] {
+      expect shown.contains("prints:\n\n{run_command("", input: model).stdout}\n")
+    }
   })
 }
 
