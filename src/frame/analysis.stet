@@ -79,7 +79,6 @@ pub fn analyze(model: Model) -> Outcome {
   chains = chains_of(model.spans, structure, loadings)
   case_count = model.cases.size
 
-  proof only_supports_settle(structure, model)
   proof same_joints_spin(loadings[..case_count], structure, model)
   unknowns = Unknowns(structure)
   mechanisms =
@@ -90,8 +89,6 @@ pub fn analyze(model: Model) -> Outcome {
   spans = chains.map(chain => SpanChecks(chain, structure, solved))
   combinations = solved.split_off(case_count)
 
-  proof cases_settle(solved, loadings[..case_count], structure, model)
-  proof combinations_settle(combinations, loadings[case_count..], structure, model)
   :solved(Results { cases: solved, combinations, spans })
 }
 

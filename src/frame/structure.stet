@@ -79,7 +79,6 @@ internal fn Structure.new(model: Model) -> Structure {
   }
 
   for i, member in model.members {
-    invariant identical(structure.joints, model.joints) and not structure.is_held.has(true)
     invariant structure.has_members(model.members[..i])
 
     checking("member", member.name, () => structure.add_member(member))

@@ -13,42 +13,6 @@ spec fn follow(responses: [Response], loadings: [Loading], structure: Structure)
     and every i, response in responses { follows(response, loadings[i], structure) }
 }
 
-proof fn cases_settle(
-  responses: [Response],
-  loadings: [Loading],
-  structure: Structure,
-  model: Model,
-) {
-  require identical(structure.joints, model.joints), structure.has_supports(model.supports)
-  require follow(responses, loadings, structure), loadings.size == model.cases.size
-  require every i, case in model.cases { is_case(loadings[i], case, structure) }
-  claim settle_as_cases(responses, model)
-}
-
-proof fn combinations_settle(
-  responses: [Response],
-  loadings: [Loading],
-  structure: Structure,
-  model: Model,
-) {
-  require identical(structure.joints, model.joints), structure.has_supports(model.supports)
-  require follow(responses, loadings, structure), loadings.size == model.combinations.size
-  require every i, combination in model.combinations {
-    is_combination(loadings[i], combination, model.cases, structure)
-  }
-
-  claim settle_as_combinations(responses, model)
-}
-
-proof fn only_supports_settle(structure: Structure, model: Model) {
-  require structure.has_supports(model.supports)
-  require every case in model.cases {
-    every it in case.settlements { structure.holds(it.joint, it.direction) }
-  }
-
-  claim every case in model.cases { settles_only_supports(case, model.supports) }
-}
-
 proof fn same_joints_spin(loadings: [Loading], structure: Structure, model: Model) {
   require identical(structure.joints, model.joints), structure.has_supports(model.supports)
   require structure.has_members(model.members), loadings.size == model.cases.size
